@@ -8,6 +8,7 @@ pub module
 must only panic explicitly
 
 import ./core/events
+import ./core/experience { Experience }
 import ./core/ledger
 
 pub type Event = events.Event
@@ -16,6 +17,7 @@ pub type Interruption = events.Interruption
 pub type Refusal = events.Refusal
 pub type Ledger = ledger.Ledger
 pub type RestartPoint = ledger.RestartPoint
+pub type Estimates = experience.Estimates
 
 pub type Advice = keep_working | save(Level)
 
@@ -24,14 +26,17 @@ pub data Settings {
   ceiling: Duration,
   // The same for work that has no durable save. If it's none, `ceiling` applies to that too.
   durable_ceiling: Duration? = none,
+  // What to assume about each thing until it has been measured.
+  guesses: Estimates = Estimates {},
 }
 
-pub type BadSettings = ceiling_not_positive
+pub type BadSettings = ceiling_not_positive | negative_guess
 
 pub BadSettings is Shown {
   fn text(self) -> Text {
     match self {
       :ceiling_not_positive => "a ceiling must be more than 0s"
+      :negative_guess => "a guess can't be negative"
     }
   }
 }
@@ -40,6 +45,8 @@ pub type Adviser {
   pub readonly ceiling: Duration,
   pub readonly durable_ceiling: Duration,
   pub readonly ledger: Ledger,
+  guesses: Estimates,
+  experience: Experience,
 }
   claim @ceiling > 0s and @durable_ceiling > 0s
 
@@ -54,7 +61,15 @@ pub fn Adviser.new(settings: Settings) -> Adviser fails BadSettings {
   ceiling = settings.ceiling
   durable_ceiling = settings.durable_ceiling else ceiling
   if ceiling <= 0s or durable_ceiling <= 0s { fail :ceiling_not_positive }
-  Adviser { ceiling, durable_ceiling, ledger: Ledger.new() }
+  if settings.guesses.has_negative() { fail :negative_guess }
+
+  Adviser {
+    ceiling,
+    durable_ceiling,
+    ledger: Ledger.new(),
+    guesses: settings.guesses,
+    experience: Experience.new(),
+  }
 }
 
 // Tells the adviser what has just happened.
@@ -63,8 +78,13 @@ pub fn Adviser.report(edit self, event: Event) fails Refusal {
   claim if fails { identical(self, old self) } else { is_booked(old @ledger, event, @ledger) }
   claim @ceiling == old @ceiling and @durable_ceiling == old @durable_ceiling
 
+  before = @ledger
   @ledger.record(event)
+  @experience.learn(event, before)
 }
+
+// What the adviser has learned so far.
+pub fn Adviser.estimates(self) -> Estimates { @experience.estimates(@guesses) }
 
 // Says what to do at this safe point. Asking changes nothing, and the job may save when it likes.
 pub fn Adviser.advise(self) -> Advice {

@@ -12,6 +12,17 @@ test "a ceiling has to be positive" {
   expect Adviser.new(Settings { ceiling: 1h, durable_ceiling: 0s }) fails :ceiling_not_positive
 }
 
+test "a guess can't be negative" {
+  guesses = Estimates { machine_recovery: -1s }
+  expect Adviser.new(Settings { ceiling: 1h, guesses }) fails :negative_guess
+}
+
+test "the caller's guesses give way to what it reports" {
+  settings = Settings { ceiling: 1h, guesses: Estimates { local_save: 7s, durable_save: 9m } }
+  estimates = adviser_after(settings, [:saved(:durable, 2m)]).estimates()
+  expect estimates.local_save == 7s and estimates.durable_save == 2m
+}
+
 test "reaching the only ceiling gets a durable save" {
   expect adviser_after(one_ceiling, [:worked(10m - 1us)]).advise() == :keep_working
   expect adviser_after(one_ceiling, [:worked(10m)]).advise() == :save(:durable)
