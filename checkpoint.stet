@@ -10,6 +10,9 @@ must only panic explicitly
 import ./core/events
 import ./core/experience { Experience }
 import ./core/ledger
+import ./core/planner { best_plan }
+
+pub type Interval = planner.Interval
 
 pub type Event = events.Event
 pub type Level = events.Level
@@ -18,6 +21,7 @@ pub type Refusal = events.Refusal
 pub type Ledger = ledger.Ledger
 pub type RestartPoint = ledger.RestartPoint
 pub type Estimates = experience.Estimates
+pub type Plan = planner.Plan
 
 pub type Advice = keep_working | save(Level)
 
@@ -45,6 +49,8 @@ pub type Adviser {
   pub readonly ceiling: Duration,
   pub readonly durable_ceiling: Duration,
   pub readonly ledger: Ledger,
+  // The best schedule for the estimates, as of the last report that wasn't just work.
+  pub readonly plan: Plan,
   guesses: Estimates,
   experience: Experience,
 }
@@ -67,6 +73,7 @@ pub fn Adviser.new(settings: Settings) -> Adviser fails BadSettings {
     ceiling,
     durable_ceiling,
     ledger: Ledger.new(),
+    plan: best_plan(settings.guesses, ceiling, durable_ceiling),
     guesses: settings.guesses,
     experience: Experience.new(),
   }
@@ -81,6 +88,10 @@ pub fn Adviser.report(edit self, event: Event) fails Refusal {
   before = @ledger
   @ledger.record(event)
   @experience.learn(event, before)
+
+  // Work may be reported millions of times, and only shows that things are calmer than was thought.
+  // That can wait for the next save.
+  if event is not :worked(_) { @plan = best_plan(@estimates(), @ceiling, @durable_ceiling) }
 }
 
 // What the adviser has learned so far.
@@ -95,8 +106,22 @@ pub fn Adviser.advise(self) -> Advice {
   claim if result == :save(:local) { @ledger.unsaved > 0s }
   claim if result == :save(:durable) { not_durable > 0s }
 
-  if @ledger.at_risk(:machine_loss) >= @durable_ceiling { return :save(:durable) }
-  if @ledger.unsaved >= @ceiling { :save(:local) } else { :keep_working }
+  if @is_at_a_ceiling() or @ledger.unsaved >= @plan.interval {
+    :save(@next_level())
+  } else {
+    :keep_working
+  }
+}
+
+// This looks at no estimate, so no run of good luck can put it off.
+fn Adviser.is_at_a_ceiling(self) -> Bool {
+  @ledger.at_risk(:crash) >= @ceiling or @ledger.at_risk(:machine_loss) >= @durable_ceiling
+}
+
+// The durable save takes the place of whichever save is nearest to its planned time.
+fn Adviser.next_level(self) -> Level {
+  due = min(@plan.durable_interval - @plan.interval / 2, @durable_ceiling)
+  if @ledger.at_risk(:machine_loss) >= due { :durable } else { :local }
 }
 
 // The claims on `report` are written in terms of these definitions, which are never compiled.

@@ -4,8 +4,25 @@ fn adviser_after(settings: Settings, story: [Event]) -> Adviser {
   adviser
 }
 
-const one_ceiling = Settings { ceiling: 10m }
-const two_ceilings = Settings { ceiling: 10m, durable_ceiling: 25m }
+// Follows the advice, with a safe point every minute and saves that cost what was guessed. Returns
+// each save and the minute that it came after.
+fn saves_in(minutes: Int, edit adviser: Adviser) -> List<(Int, Level)> {
+  var saves = List<(Int, Level)>()
+  for minute in 1..=minutes {
+    adviser.report(:worked(1m))
+    :save(level) = adviser.advise() else continue
+    saves.push((minute, level))
+    took = if level == :local { adviser.guesses.local_save } else { adviser.guesses.durable_save }
+    adviser.report(:saved(level, took))
+  }
+
+  saves
+}
+
+// Nothing but a ceiling gives this job a reason to save.
+const reliable = Estimates { between_crashes: 1_000_000h, between_machine_losses: 1_000_000h }
+const one_ceiling = Settings { ceiling: 10m, guesses: reliable }
+const two_ceilings = Settings { ceiling: 10m, durable_ceiling: 30m, guesses: reliable }
 
 test "a ceiling has to be positive" {
   expect Adviser.new(Settings { ceiling: each(0s, -1s) }) fails :ceiling_not_positive
@@ -31,16 +48,19 @@ test "reaching the only ceiling gets a durable save" {
 }
 
 test "a higher durable ceiling lets local saves meet the other" {
-  var adviser = Adviser.new(two_ceilings), saves = List<(Int, Level)>()
-  for minute in 1..=35 {
-    adviser.report(:worked(1m))
-    if adviser.advise() is :save(level) {
-      saves.push((minute, level))
-      adviser.report(:saved(level, 1s))
-    }
-  }
+  var adviser = Adviser.new(two_ceilings)
+  expect saves_in(40, edit adviser) == [(10, :local), (20, :local), (30, :durable), (40, :local)]
+}
 
-  expect saves == [(10, :local), (20, :local), (25, :durable), (35, :local)]
+test "a durable ceiling between two local saves isn't left for the later one" {
+  settings = Settings { ..two_ceilings, durable_ceiling: 25m }
+  story: List<Event> = [:worked(10m), :saved(:local, 1s), :worked(14m), :saved(:local, 1s)]
+  expect adviser_after(settings, story + [:worked(1m)]).advise() == :save(:durable)
+}
+
+test "a century without trouble doesn't move the ceiling" {
+  story: List<Event> = [:worked(100 * 365 * 24h), :saved(:durable, 5h), :worked(10m)]
+  expect adviser_after(two_ceilings, story).advise() is :save(_)
 }
 
 test "the ceiling keeps asking until a save finishes" {
@@ -48,4 +68,29 @@ test "the ceiling keeps asking until a save finishes" {
   expect adviser.advise() is :save(_)
   adviser.report(:saved(:durable, 5s))
   expect adviser.advise() == :keep_working
+}
+
+test "crashes bring local saves, and machine losses bring durable ones" {
+  kind = each(Interruption.all)
+  var adviser = Adviser.new(Settings { ceiling: 10h, guesses: reliable })
+  expect saves_in(60, edit adviser).is_empty()
+  adviser.report(:interrupted(kind))
+  adviser.report(:recovered(10s))
+
+  // An hour's uptime calls for a 1s save every 85s, or a 10s save every 262s.
+  first = saves_in(10, edit adviser).first()
+  expect first == if kind == :crash { (2, :local) } else { (5, :durable) }
+}
+
+test "saves thin out as they get slower" {
+  settings = Settings { ceiling: 100h }
+  quick = adviser_after(settings, [:saved(:local, 1s), :saved(:durable, 1m)]).plan
+  slow = adviser_after(settings, [:saved(:local, 9s), :saved(:durable, 9m)]).plan
+  expect slow.interval > quick.interval * 2 and slow.durable_interval > quick.durable_interval * 2
+}
+
+test "a crash before any work doesn't leave the job saving at every step" {
+  var adviser = adviser_after(Settings { ceiling: 10h }, [:interrupted(:crash), :recovered(0s)])
+  _ = saves_in(600, edit adviser)
+  expect saves_in(60, edit adviser).size < 20
 }

@@ -60,6 +60,8 @@ fn Model.setbacks(self, length: F64) -> F64 { (length / @uptime).expm1() }
 // The expected time for a cycle of `stretches` stretches, each with this much work. Each setback
 // adds one life, and if it's a machine loss, the time to redo the cycle's earlier stretches too.
 fn Model.cycle_time(self, work: F64, stretches: Int) -> F64 {
+  require stretches >= 1
+
   last_setbacks = @setbacks(work + @durable_save)
   if stretches == 1 { return last_setbacks * @life_after_durable }
 
@@ -76,6 +78,8 @@ fn Model.cycle_time(self, work: F64, stretches: Int) -> F64 {
 
 // This is 0 for a cycle that's hopeless, whose time is too large for a float.
 fn Model.useful_share(self, work: F64, stretches: Int) -> F64 {
+  require stretches >= 1
+
   time = @cycle_time(work, stretches)
   if time.is_finite() { work * F64(stretches) / time } else { 0.0 }
 }
