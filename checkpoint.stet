@@ -102,11 +102,15 @@ pub fn Adviser.advise(self) -> Advice {
   spec not_durable = @ledger.unsaved + @ledger.saved_locally
 
   claim if @ledger.unsaved >= @ceiling { result is :save(_) }
-  claim if not_durable >= @durable_ceiling { result == :save(:durable) }
+  claim if not_durable >= @durable_ceiling { result is :save(_) }
+  claim if not_durable >= @durable_ceiling and @ledger.failed_save != :durable {
+    result == :save(:durable)
+  }
+
   claim if result == :save(:local) { @ledger.unsaved > 0s }
   claim if result == :save(:durable) { not_durable > 0s }
 
-  if @is_at_a_ceiling() or @ledger.unsaved >= @plan.interval {
+  if @is_at_a_ceiling() or @ledger.untried >= @plan.interval {
     :save(@next_level())
   } else {
     :keep_working
@@ -118,8 +122,14 @@ fn Adviser.is_at_a_ceiling(self) -> Bool {
   @ledger.at_risk(:crash) >= @ceiling or @ledger.at_risk(:machine_loss) >= @durable_ceiling
 }
 
-// The durable save takes the place of whichever save is nearest to its planned time.
 fn Adviser.next_level(self) -> Level {
+  // One broken store mustn't leave the job with no saves at all, so the other gets a turn.
+  if @ledger.failed_save == :durable and @ledger.unsaved > 0s { return :local }
+  if @ledger.failed_save == :local and @ledger.unsaved >= @plan.fallback_interval {
+    return :durable
+  }
+
+  // The durable save takes the place of whichever save is nearest to its planned time.
   due = min(@plan.durable_interval - @plan.interval / 2, @durable_ceiling)
   if @ledger.at_risk(:machine_loss) >= due { :durable } else { :local }
 }
@@ -155,10 +165,17 @@ spec fn is_booked(before: Ledger, event: Event, after: Ledger) -> Bool {
     else => (before.unsaved + work, before.saved_locally, before.saved_durably, 0s)
   }
 
+  failed_save = match event {
+    :save_unfinished(level, _) => some(level)
+    :worked(_) => before.failed_save
+    else => none
+  }
+
   after.elapsed.micros() == before.elapsed.micros() + (work + saving + recovery).micros()
     and after.saving == before.saving + saving
     and after.recovery == before.recovery + recovery
     and after.lost == before.lost + lost
     and (after.unsaved, after.saved_locally, after.saved_durably) == (unsaved, local, durable)
+    and after.failed_save == failed_save
     and (after.recovering_from is not none) == (event is :interrupted(_) | :recovery_unfinished(_))
 }

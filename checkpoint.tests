@@ -5,15 +5,17 @@ fn adviser_after(settings: Settings, story: [Event]) -> Adviser {
 }
 
 // Follows the advice, with a safe point every minute and saves that cost what was guessed. Returns
-// each save and the minute that it came after.
-fn saves_in(minutes: Int, edit adviser: Adviser) -> List<(Int, Level)> {
+// each save that was tried and the minute that it came after. Those at the `broken` level all fail.
+fn saves_in(minutes: Int, edit adviser: Adviser, broken: Level? = none) -> List<(Int, Level)> {
   var saves = List<(Int, Level)>()
   for minute in 1..=minutes {
     adviser.report(:worked(1m))
     :save(level) = adviser.advise() else continue
     saves.push((minute, level))
     took = if level == :local { adviser.guesses.local_save } else { adviser.guesses.durable_save }
-    adviser.report(:saved(level, took))
+    adviser.report(
+      if broken == level { :save_unfinished(level, took) } else { :saved(level, took) }
+    )
   }
 
   saves
@@ -93,4 +95,47 @@ test "a crash before any work doesn't leave the job saving at every step" {
   var adviser = adviser_after(Settings { ceiling: 10h }, [:interrupted(:crash), :recovered(0s)])
   _ = saves_in(600, edit adviser)
   expect saves_in(60, edit adviser).size < 20
+}
+
+// This plans a local save about every 8 minutes, and a durable one every few hours.
+const costly = Settings {
+  ceiling: 100h,
+  guesses: Estimates { local_save: 10s, durable_save: 5m, between_crashes: 3h },
+}
+
+test "a failed save is tried again after an interval, and not at every safe point" {
+  var adviser = adviser_after(costly, [:worked(10m), :save_unfinished(:local, 1s)])
+  adviser.report(:worked(adviser.plan.interval - 1us))
+  expect adviser.advise() == :keep_working
+  adviser.report(:worked(1us))
+  expect adviser.advise() == :save(:local)
+}
+
+test "while the durable store is down, local saves go on, and it's still tried" {
+  var adviser = Adviser.new(one_ceiling)
+  expect saves_in(13, edit adviser, broken: :durable)
+    == [(10, :durable), (11, :local), (12, :durable), (13, :local)]
+
+  expect saves_in(2, edit adviser) == [(1, :durable)]
+}
+
+test "while the local disk is full, durable saves take over at their own best pace" {
+  var adviser = Adviser.new(costly)
+  saves = saves_in(60, edit adviser, broken: :local)
+  expect saves.count(((_, level)) => level == :durable) == 1
+  expect adviser.ledger.saved_durably > 30m
+}
+
+test "a durable save that a crash cut short isn't taken for a broken store" {
+  adviser = adviser_after(one_ceiling, [
+    :worked(9m),
+    :saved(:local, 1s),
+    :worked(1m),
+    :save_unfinished(:durable, 5s),
+    :interrupted(:crash),
+    :recovered(1s),
+    :worked(1m),
+  ])
+
+  expect adviser.advise() == :save(:durable)
 }

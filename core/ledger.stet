@@ -1,5 +1,5 @@
 // Accounts for all of a job's time, and knows which of its work each kind of save protects.
-import ./events { Event, Interruption, Refusal }
+import ./events { Event, Interruption, Level, Refusal }
 
 // The most that a Duration holds, which is about 36,000 years. A sum beyond it would be clamped.
 const longest = (1 << 60) * 1us
@@ -16,6 +16,10 @@ pub type Ledger {
   pub readonly recovery: Duration = 0s,
   // The worst interruption since the job last ran, or none while it's running.
   pub readonly recovering_from: Interruption? = none,
+  // The latest save, if it didn't finish and the job has run on since without being interrupted.
+  pub readonly failed_save: Level? = none,
+  // The part of `unsaved` that no save has yet been tried for.
+  pub readonly untried: Duration = 0s,
 }
   claim @unsaved >= 0s and @saved_locally >= 0s and @saved_durably >= 0s
   claim @lost >= 0s and @saving >= 0s and @recovery >= 0s
@@ -29,6 +33,7 @@ pub type Ledger {
       + @saving.micros()
       + @recovery.micros()
 
+  claim 0s <= @untried <= @unsaved
   claim if @recovering_from is not none { @unsaved == 0s }
   claim if @recovering_from is some(:machine_loss) { @saved_locally == 0s }
 
@@ -90,6 +95,13 @@ pub fn Ledger.record(edit self, event: Event) fails Refusal {
       @recovering_from = none
     }
     :recovery_unfinished(took) => @recovery += took
+  }
+
+  if event is :worked(took) {
+    @untried += took
+  } else {
+    @untried = 0s
+    @failed_save = if event is :save_unfinished(level, _) { level } else { none }
   }
 }
 

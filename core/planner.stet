@@ -13,6 +13,8 @@ pub data Plan {
   interval: Interval,
   // The work between durable saves. It equals `interval` if local saves aren't worth making.
   durable_interval: Interval,
+  // The work between durable saves while local ones are failing.
+  fallback_interval: Interval,
   // The share of the elapsed time that's expected to be useful work, from 0 to 1.
   useful_share: F64,
 }
@@ -84,9 +86,11 @@ fn Model.useful_share(self, work: F64, stretches: Int) -> F64 {
   if time.is_finite() { work * F64(stretches) / time } else { 0.0 }
 }
 
-// The best plan with this many stretches, none of them longer than `limit`. The useful share has a
+data Cycle { stretches: Int, interval: Interval, useful_share: F64 } where stretches >= 1
+
+// The best cycle with this many stretches, none of them longer than `limit`. The useful share has a
 // single peak, so a third of the range can be ruled out at each step.
-fn Model.best_with(self, stretches: Int, limit: Interval) -> Plan {
+fn Model.best_with(self, stretches: Int, limit: Interval) -> Cycle {
   require stretches >= 1
 
   var low = 1.0, high = micros(limit)
@@ -101,27 +105,29 @@ fn Model.best_with(self, stretches: Int, limit: Interval) -> Plan {
 
   // The clamp is for rounding, since a float can't hold every Duration exactly.
   interval = high.to_int_clamped(1, limit.micros()) * 1us
-  Plan {
-    interval,
-    durable_interval: interval * stretches,
-    useful_share: @useful_share(micros(interval), stretches),
-  }
+  Cycle { stretches, interval, useful_share: @useful_share(micros(interval), stretches) }
 }
 
 // The ceilings are part of the search, so that stretches divide them evenly.
 pub fn best_plan(estimates: Estimates, ceiling: Interval, durable_ceiling: Interval) -> Plan {
   model = Model.new(estimates)
-  var best = model.best_with(1, min(ceiling, durable_ceiling)), stretches = 2
+  durable_only = model.best_with(1, min(ceiling, durable_ceiling))
+  var best = durable_only, stretches = 2
 
   // The share has a single peak here too, and it's so flat that the count can grow in large steps.
   while stretches <= durable_ceiling.micros() {
     decreases durable_ceiling.micros() - stretches
 
-    plan = model.best_with(stretches, min(ceiling, durable_ceiling / stretches))
-    if plan.useful_share <= best.useful_share { break }
-    best = plan
+    cycle = model.best_with(stretches, min(ceiling, durable_ceiling / stretches))
+    if cycle.useful_share <= best.useful_share { break }
+    best = cycle
     stretches += stretches.ceil_div(4)
   }
 
-  best
+  Plan {
+    interval: best.interval,
+    durable_interval: best.interval * best.stretches,
+    fallback_interval: durable_only.interval,
+    useful_share: best.useful_share,
+  }
 }

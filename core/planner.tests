@@ -69,6 +69,7 @@ test "any estimates give a plan within the ceilings" (
 ) {
   plan = best_plan(estimates, ceiling, durable_ceiling)
   expect plan.interval <= ceiling and plan.interval <= plan.durable_interval <= durable_ceiling
+  expect plan.fallback_interval <= min(ceiling, durable_ceiling)
   expect 0.0 <= plan.useful_share <= 1.0 + 1e-12
 }
 
