@@ -1,0 +1,49 @@
+import ./worlds
+
+const day = 24h
+const all_worlds = [worlds.cluster, worlds.spot_market, worlds.flaky_driver, worlds.quiet_server]
+
+test "the ledger agrees with the job's own clock and progress" (seed: Int) {
+  var job = Job.new(Settings { ceiling: 1h }, seed)
+  for world in all_worlds {
+    job.run(:follow_advice, world, 3h)
+    ledger = job.adviser.ledger
+    expect ledger.elapsed == job.clock and ledger.useful() == job.progress
+    expect ledger.saved_durably == job.durable_progress
+    expect ledger.at_risk(:crash) == job.progress - job.saved_progress
+  }
+}
+
+// The rival's schedule comes from a planner that was told the truth. Each run is long enough for
+// hundreds of interruptions.
+test "learning from nothing wastes at most a tenth more than knowing the truth" {
+  set_time_limit(120s)
+  world = each(all_worlds)
+  plan = Adviser.new(Settings { ceiling: day, guesses: world }).plan
+  length = 200 * min(world.between_crashes * 4, world.between_machine_losses)
+
+  var learner = Job.new(Settings { ceiling: day }, 1, plan.interval / 10 + 1us)
+  var rival = copy learner
+  learner.run(:follow_advice, world, length)
+  rival.run(:fixed(plan.interval, plan.durable_interval), world, length)
+  expect learner.wasted_share() < 1.1 * rival.wasted_share()
+
+  // The planner's formula also has to describe what really happens.
+  expect (rival.wasted_share() / (1.0 - plan.useful_share) - 1.0).abs() < 0.1
+}
+
+test "the advice follows a machine that turns bad, and then gets better" {
+  var job = Job.new(Settings { ceiling: day }, 1)
+  job.run(:follow_advice, worlds.quiet_server, 30 * day)
+  expect job.adviser.plan.interval > 20m
+  job.run(:follow_advice, worlds.flaky_driver, 6h)
+  expect job.adviser.plan.interval < 3m
+  job.run(:follow_advice, worlds.quiet_server, 30 * day)
+  expect job.adviser.plan.interval > 10m
+}
+
+test "a job whose durable saves hardly ever finish still makes progress" {
+  var job = Job.new(Settings { ceiling: 30 * day }, each(1..=5))
+  job.run(:follow_advice, Estimates { ..worlds.flaky_driver, durable_save: 2h }, day)
+  expect job.wasted_share() < 0.5
+}
