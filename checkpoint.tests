@@ -139,3 +139,11 @@ test "a durable save that a crash cut short isn't taken for a broken store" {
 
   expect adviser.advise() == :save(:durable)
 }
+
+test "one very slow local save doesn't end local saves for good" {
+  slow_save = each(Event.saved(:local, 1h), Event.save_unfinished(:local, 1h))
+  var adviser = adviser_after(costly, [:worked(1m), slow_save, :saved(:durable, 5m)])
+  levels = saves_in(48 * 60, edit adviser).map(((_, level)) => level)
+  expect levels.find(:local) == 19
+  expect adviser.estimates().local_save == 10s
+}

@@ -34,6 +34,10 @@ pub fn Estimates.has_negative(self) -> Bool {
 // than the best. More would be slower to notice that things have changed.
 const samples_kept = 10
 
+// If local saves look too slow then none is advised, and so none is measured. One stall of the disk
+// could end them for good, so their times are forgotten after this many durable saves in a row.
+const local_times_expire_after = 20
+
 // The latest measurements of one thing, oldest first.
 data Recent { samples: List<Duration> = [] }
 
@@ -80,6 +84,7 @@ fn SaveTimes.mean(self, guess: Duration) -> Duration {
 pub type Experience {
   local_saves: SaveTimes = SaveTimes {},
   durable_saves: SaveTimes = SaveTimes {},
+  durable_saves_in_a_row: Int where 0 <= it < local_times_expire_after = 0,
   crashes: Gaps = Gaps {},
   machine_losses: Gaps = Gaps {},
   local_recoveries: Recent = Recent {},
@@ -97,16 +102,24 @@ pub fn Experience.learn(edit self, event: Event, before: Ledger) {
     @machine_losses.open += event.duration()
   }
 
+  if event is :saved(:local, _) | :save_unfinished(:local, _) { @durable_saves_in_a_row = 0 }
+
   match event {
     :worked(_) => {}
     :saved(:local, took) => @local_saves.add_finished(took)
-    :saved(:durable, took) => @durable_saves.add_finished(took)
+    :saved(:durable, took) => @count_durable_save(took)
     :save_unfinished(:local, took) => @local_saves.add_unfinished(took)
     :save_unfinished(:durable, took) => @durable_saves.add_unfinished(took)
     :interrupted(kind) => @count_interruption(kind, before.recovering_from)
     :recovery_unfinished(took) => @recovery_so_far += took
     :recovered(took) => @count_recovery(replace(edit @recovery_so_far, 0s) + took, before)
   }
+}
+
+fn Experience.count_durable_save(edit self, took: Duration) {
+  @durable_saves.add_finished(took)
+  @durable_saves_in_a_row = (@durable_saves_in_a_row + 1) % local_times_expire_after
+  if @durable_saves_in_a_row == 0 { @local_saves = SaveTimes {} }
 }
 
 // An interruption during recovery counts only if it's worse than the one being recovered from.

@@ -28,6 +28,13 @@ test "an unfinished save can only raise the cost, until one finishes" {
   expect estimates_after(story).durable_save == 90s
 }
 
+test "local times expire only after twenty durable saves with no local one" {
+  local: List<Event> = [:saved(:local, 9s)]
+  durables = List.filled(19, Event.saved(:durable, 1m))
+  expect estimates_after(local + durables + local + durables).local_save == 9s
+  expect estimates_after(local + durables + [:saved(:durable, 1m)]).local_save == 1s
+}
+
 test "each kind of interruption has its own rate, and quiet time lowers both" {
   estimates = estimates_after(crash_after(10m) + crash_after(20m) + [:worked(6m)])
   expect estimates.between_crashes == 18m
