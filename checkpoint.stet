@@ -7,6 +7,8 @@ pub module
 
 must only panic explicitly
 
+import bytes { Bytes }
+import crc
 import ./core/events
 import ./core/experience { Experience }
 import ./core/ledger
@@ -91,8 +93,10 @@ pub fn Adviser.report(edit self, event: Event) fails Refusal {
 
   // Work may be reported millions of times, and only shows that things are calmer than was thought.
   // That can wait for the next save.
-  if event is not :worked(_) { @plan = best_plan(@estimates(), @ceiling, @durable_ceiling) }
+  if event is not :worked(_) { @replan() }
 }
+
+fn Adviser.replan(edit self) { @plan = best_plan(@estimates(), @ceiling, @durable_ceiling) }
 
 // What the adviser has learned so far.
 pub fn Adviser.estimates(self) -> Estimates { @experience.estimates(@guesses) }
@@ -132,6 +136,47 @@ fn Adviser.next_level(self) -> Level {
   // The durable save takes the place of whichever save is nearest to its planned time.
   due = min(@plan.durable_interval - @plan.interval / 2, @durable_ceiling)
   if @ledger.at_risk(:machine_loss) >= due { :durable } else { :local }
+}
+
+// Settings are left out, so that a job that's restarted with a lower ceiling gets that ceiling.
+data History { ledger: Ledger, experience: Experience }
+
+History is Bytes { is_saved = true }
+
+pub data DamagedSnapshot {}
+
+pub DamagedSnapshot is Shown {
+  fn text(self) -> Text { "the adviser's snapshot is damaged, or isn't a snapshot" }
+}
+
+// Returns all that the adviser has been told, in under a kilobyte, so that it can outlive its job.
+pub fn Adviser.snapshot(self) -> List<u8> {
+  var out = bytes.encode(History { ledger: @ledger, experience: @experience })
+  out.put_le32(crc.crc32(0, out))
+  out
+}
+
+// Returns an adviser that carries on from a snapshot. If the job was interrupted since, report that
+// next.
+pub fn Adviser.restore(settings: Settings, snapshot: [u8]) -> Adviser
+    fails BadSettings | DamagedSnapshot {
+  claim if succeeds {
+    result.ceiling == settings.ceiling
+      and result.durable_ceiling == (settings.durable_ceiling else settings.ceiling)
+  }
+
+  var adviser = Adviser.new(settings)
+  history = read_history(snapshot) else fail DamagedSnapshot {}
+  adviser.ledger = history.ledger
+  adviser.experience = history.experience
+  adviser.replan()
+  adviser
+}
+
+fn read_history(snapshot: [u8]) -> History? {
+  body = try snapshot.slice(0, snapshot.size - 4)
+  if snapshot.le32(body.size) != crc.crc32(0, body) { return none }
+  bytes.try_decode<History>(body)
 }
 
 // The claims on `report` are written in terms of these definitions, which are never compiled.

@@ -147,3 +147,53 @@ test "one very slow local save doesn't end local saves for good" {
   expect levels.find(:local) == 19
   expect adviser.estimates().local_save == 10s
 }
+
+test "a restored adviser knows all that the first one did" (story: List<Event>) {
+  var adviser = Adviser.new(costly)
+  for event in story {
+    adviser.report(event) catch _ {}
+  }
+
+  restored = Adviser.restore(costly, adviser.snapshot())
+  adviser.replan()
+  expect restored == adviser
+}
+
+test "a restored adviser obeys the settings that it's given now" {
+  adviser = adviser_after(Settings { ..one_ceiling, ceiling: 1h }, [:worked(20m)])
+  expect adviser.advise() == :keep_working
+  expect Adviser.restore(one_ceiling, adviser.snapshot()).advise() == :save(:durable)
+}
+
+test "a snapshot that's cut short or has a changed byte is refused" {
+  whole = adviser_after(costly, [:worked(1h), :saved(:local, 3s), :worked(1m)]).snapshot()
+  for at in 0..whole.size {
+    var changed = copy whole
+    changed[at] ^= 1
+    expect Adviser.restore(costly, changed) fails DamagedSnapshot {}
+    expect Adviser.restore(costly, whole[..at]) fails DamagedSnapshot {}
+  }
+}
+
+test "a snapshot stays under a kilobyte, however much has happened" {
+  age = 50 * 365 * 24h
+  round: List<Event> = [
+    :worked(age),
+    :saved(:durable, age),
+    :interrupted(:crash),
+    :recovered(age),
+    :worked(age),
+    :saved(:local, age),
+    :interrupted(:crash),
+    :recovered(age),
+    :interrupted(:machine_loss),
+    :recovered(age),
+  ]
+
+  var adviser = Adviser.new(costly)
+  for _ in 0..50 {
+    for event in round { adviser.report(event) }
+  }
+
+  expect adviser.snapshot().size < 1000
+}

@@ -1,4 +1,5 @@
 // Learns how long saves and recoveries take, and how often each kind of interruption comes.
+import bytes { Bytes }
 import ./events { Event, Interruption }
 import ./ledger { Ledger }
 
@@ -92,6 +93,8 @@ pub type Experience {
   machine_recoveries: Recent = Recent {},
   recovery_so_far: Duration = 0s,
 }
+
+pub Experience is Bytes
 
 pub fn Experience.new() -> Experience { Experience {} }
 

@@ -1,4 +1,5 @@
 // Accounts for all of a job's time, and knows which of its work each kind of save protects.
+import bytes { Bytes }
 import ./events { Event, Interruption, Level, Refusal }
 
 // The most that a Duration holds, which is about 36,000 years. A sum beyond it would be clamped.
@@ -36,6 +37,8 @@ pub type Ledger {
   claim 0s <= @untried <= @unsaved
   claim if @recovering_from is not none { @unsaved == 0s }
   claim if @recovering_from is some(:machine_loss) { @saved_locally == 0s }
+
+pub Ledger is Bytes
 
 pub fn Ledger.new() -> Ledger { Ledger {} }
 
