@@ -1,0 +1,141 @@
+// A real job that uses the package. It counts primes the slow way, and can be killed and run again.
+// To act out a machine loss, remove the local folder first.
+import bytes { Bytes }
+import checkpoint { Adviser, Estimates, Interruption, Ledger, Level, Settings }
+import io
+
+const limit = 20_000_000
+const numbers_per_step = 100_000
+
+// A real job's ceiling would be minutes or hours.
+const settings = Settings {
+  ceiling: 3s,
+  guesses: Estimates { local_save: 1ms, durable_save: 20ms, between_crashes: 1m },
+}
+
+data Count is Bytes { next: Int = 2, primes: Int = 0 }
+
+fn Count.step(edit self) {
+  end = min(@next + numbers_per_step, limit)
+  for number in @next..end {
+    if is_prime(number) { @primes += 1 }
+  }
+
+  @next = end
+}
+
+fn is_prime(number: Int) -> Bool {
+  for divisor in 2..=number.isqrt() {
+    if number % divisor == 0 { return false }
+  }
+
+  true
+}
+
+// Each lap starts where the last one ended, so no time goes unreported.
+data Stopwatch { last: MonotonicTime }
+
+fn Stopwatch.lap(edit self) -> Duration {
+  now = Clock.monotonic()
+  now - replace(edit @last, now)
+}
+
+// The adviser is kept apart from the job's saves. Otherwise it would be rolled back with them, and
+// forget the very interruptions that it has to learn from.
+data Journal is Bytes { snapshot: List<u8>, written: Moment }
+
+data Folders { local: Path, durable: Path }
+data Unreadable { file: Text }
+
+fn Folders.journal(self) -> Path { "{@durable}/adviser" }
+
+fn Folders.save_file(self, level: Level) -> Path {
+  if level == :local { "{@local}/count" } else { "{@durable}/count" }
+}
+
+fn load<T: Bytes<bytes.Anywhere> + Owned>(file: Path) -> T {
+  bytes.try_decode<T>(io.read(file)) else fail Unreadable { file: "{file}" }
+}
+
+fn write_journal(folders: Folders, adviser: Adviser) {
+  journal = Journal { snapshot: adviser.snapshot(), written: Clock.now() }
+  io.save(folders.journal(), bytes.encode(journal))
+}
+
+// What matters is whether the local save survived. A power cut can leave it there but unreadable.
+fn what_happened(folders: Folders, ledger: Ledger) -> Interruption {
+  if not io.exists(folders.local) { return :machine_loss }
+  if ledger.restart_point() != :local_save { return :crash }
+  saved = io.read(folders.save_file(:local)) catch io.Error { reason: :missing, .. } {
+    return :machine_loss
+  }
+
+  if bytes.try_decode<Count>(saved) is none { :machine_loss } else { :crash }
+}
+
+fn resume(folders: Folders) -> (Adviser, Count) {
+  journal = load<Journal>(folders.journal())
+  var adviser = Adviser.restore(settings, journal.snapshot)
+  interruption = what_happened(folders, adviser.ledger)
+  adviser.report(:interrupted(interruption))
+
+  restart_point = adviser.ledger.restart_point()
+  count = match restart_point {
+    :local_save => load<Count>(folders.save_file(:local))
+    :durable_save => load<Count>(folders.save_file(:durable))
+    :beginning => Count {}
+  }
+
+  // Only the wall clock can time this, and it may have been set back.
+  adviser.report(:recovered(max(Clock.now() - journal.written, 0s)))
+  Log.line("after a {interruption}, resuming from the {restart_point} at {count.next}")
+  (adviser, count)
+}
+
+// `io.save` keeps the previous save until the new one is whole, which the adviser relies on.
+fn try_save(folders: Folders, level: Level, count: Count) -> Bool {
+  io.save(folders.save_file(level), bytes.encode(count), durable: level == :durable) catch e {
+    Log.line("the {level} save failed: {e}")
+    return false
+  }
+
+  Log.line("{level} save at {count.next}")
+  true
+}
+
+fn print_accounts(ledger: Ledger) {
+  Console.print("useful    {ledger.useful()}")
+  Console.print("lost      {ledger.lost}")
+  Console.print("saving    {ledger.saving}")
+  Console.print("recovery  {ledger.recovery}")
+  Console.print("elapsed   {ledger.elapsed}")
+}
+
+fn main() -> u8 {
+  [local, durable] = Env.args() else return io.report(2, "usage: demo LOCAL_FOLDER DURABLE_FOLDER")
+  folders = Folders { local: "{local}", durable: "{durable}" }
+
+  var adviser = Adviser.new(settings), count = Count {}
+  if io.exists(folders.journal()) { (adviser, count) = resume(folders) }
+  io.make_folders(folders.local)
+  io.make_folders(folders.durable)
+
+  var stopwatch = Stopwatch { last: Clock.monotonic() }
+  while count.next < limit {
+    count.step()
+    adviser.report(:worked(stopwatch.lap()))
+
+    if adviser.advise() is :save(level) {
+      is_saved = try_save(folders, level, count)
+      took = stopwatch.lap()
+      adviser.report(if is_saved { :saved(level, took) } else { :save_unfinished(level, took) })
+    }
+
+    write_journal(folders, adviser)
+  }
+
+  Console.print("{count.primes} primes below {limit}")
+  print_accounts(adviser.ledger)
+  io.remove(folders.journal())  // The next run starts afresh.
+  0
+}

@@ -1,0 +1,34 @@
+#!/bin/sh
+# Kills the demo several times, damaging or removing its local saves, and checks that it still finishes.
+set -e
+work=$(mktemp -d)
+trap 'rm -rf "$work"' EXIT
+stet build demo/main.stet -o "$work/demo"
+cd "$work"
+
+# Runs the demo until the adviser has been told of a save of this kind.
+kill_after_save() {
+  : > log
+  ./demo local durable 2>> log &
+  job=$!
+  until grep -q "^$1 save at" log; do kill -0 $job; sleep 0.02; done
+  cp durable/adviser seen 2> /dev/null || : > seen
+  while [ ! -e durable/adviser ] || cmp -s durable/adviser seen; do kill -0 $job; sleep 0.02; done
+  kill -KILL $job
+  wait $job || true
+}
+
+kill_after_save local
+kill_after_save durable
+grep -q "after a crash, resuming from the .*_save" log
+
+kill_after_save local
+: > local/count
+kill_after_save local
+# The kill may have come just after a durable save, and then the local one wasn't needed.
+grep -Eq "after a (machine_loss|crash), resuming from the durable_save" log
+
+rm -r local
+./demo local durable > out 2> log
+grep -q "after a machine_loss, resuming from the durable_save" log
+grep -qx "1270607 primes below 20000000" out
