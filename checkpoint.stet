@@ -59,6 +59,11 @@ pub type Adviser {
   claim @ceiling > 0s and @durable_ceiling > 0s
 
 pub fn Adviser.new(settings: Settings) -> Adviser fails BadSettings {
+  claim succeeds
+    == (settings.ceiling > 0s
+      and (settings.durable_ceiling else settings.ceiling) > 0s
+      and not settings.guesses.has_negative())
+
   claim if succeeds {
     result.ledger.elapsed == 0s
       and result.ledger.recovering_from is none
