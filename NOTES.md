@@ -17,3 +17,23 @@
 5. I'm never told to make a save that would protect nothing new.
 6. A report that's refused changes nothing, and one that makes sense is never refused.
 7. Following the advice wastes about as little time as the best fixed schedule would have.
+
+## Other rules that a user would notice
+- Useful work is all work that hasn't been lost, saved or not, so an interruption can lower it.
+- Each estimate is the mean of the last 10 measurements. The first measurement replaces the guess.
+- Interruption rates count only time spent working or saving. Time since the last interruption
+  lengthens the estimate, so the plan relaxes in a quiet spell.
+- An interruption during recovery counts toward a rate only if it's a machine loss after a crash.
+- An unfinished save isn't a measurement, but its kind is taken to cost at least that long until one
+  finishes.
+- A restart from the beginning after a crash is learned as a recovery from a durable save.
+- The plan never takes recovery from a local save to be slower than from a durable one.
+- Local save times are forgotten after 20 durable saves in a row, so that they get measured again.
+- The plan changes at every report but `:worked`, and on `restore`.
+- Below the ceilings, a failed save is tried again after another interval of work. At a ceiling,
+  every safe point gets a save until one that meets it finishes.
+- After a durable save fails, the next is local if there's unsaved work, even at the durable ceiling.
+  While local saves fail, durable ones come at the pace that would be best with no local saves.
+- A ceiling has to be more than 0s, and a guess can't be negative. A `durable_ceiling` below
+  `ceiling` is allowed, and is then the one that's reached.
+- A snapshot holds no settings. `restore` uses the ones that it's given.
