@@ -4,7 +4,8 @@
 - **Is work that has only a local save "unsaved"?** SPEC.md gives one ceiling and two kinds of save.
   If local saves satisfied it, losing the machine could still cost days. So by default the ceiling
   applies to both, and reaching it gets a durable save. A user who can bear more for that rarer
-  failure sets `durable_ceiling`.
+  failure sets `durable_ceiling`. The price is that a job whose durable saves are nearly always
+  interrupted stalls at that ceiling, and doesn't run on with more at risk than was allowed.
 - **What are the kinds of failure?** SPEC.md doesn't name them. There's one for each kind of save: a
   crash, which local saves survive, and a machine loss, which only durable saves survive.
 

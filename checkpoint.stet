@@ -14,8 +14,6 @@ import ./core/experience { Experience }
 import ./core/ledger
 import ./core/planner { best_plan }
 
-pub type Interval = planner.Interval
-
 pub type Event = events.Event
 pub type Level = events.Level
 pub type Interruption = events.Interruption
@@ -24,6 +22,7 @@ pub type Ledger = ledger.Ledger
 pub type RestartPoint = ledger.RestartPoint
 pub type Estimates = experience.Estimates
 pub type Plan = planner.Plan
+pub type Interval = planner.Interval
 
 pub type Advice = keep_working | save(Level)
 

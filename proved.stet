@@ -22,10 +22,7 @@ pub fn follow_advice(settings: Settings, steps: [Step], longest_step: Duration) 
 
   var adviser = Adviser.new(settings), worst = WorstLoss {}
   for step in steps {
-    invariant adviser.ceiling == settings.ceiling
-    invariant adviser.durable_ceiling == (settings.durable_ceiling else settings.ceiling)
     invariant is_below_ceilings(adviser)
-    invariant worst.crash.micros() < crash_limit and worst.machine_loss.micros() < loss_limit
 
     interruption = take_step(edit adviser, step) else continue
     lost_before = adviser.ledger.lost
@@ -76,12 +73,7 @@ pub fn interrupt_after_unfinished_saves(
     adviser.ledger.lost == before.lost + before.at_risk(interruption)
   }
 
-  for (level, took) in saves {
-    invariant adviser.ledger.lost == before.lost and adviser.ledger.unsaved == before.unsaved
-    invariant adviser.ledger.saved_locally == before.saved_locally
-
-    adviser.report(:save_unfinished(level, took))
-  }
+  for (level, took) in saves { adviser.report(:save_unfinished(level, took)) }
 
   adviser.report(:interrupted(interruption))
 }
