@@ -108,10 +108,18 @@ pub fn Ledger.record(edit self, event: Event) fails Refusal {
   }
 }
 
-// The newest save that survives, which is where a job has to start again.
+// The surviving save that holds the most work, which is where a job has to start again. A save that
+// added no work is passed over.
 pub type RestartPoint = local_save | durable_save | beginning
 
 pub fn Ledger.restart_point(self) -> RestartPoint {
+  // proved.stet ties these totals to the saves that a job really has.
+  claim match result {
+    :local_save => @saved_locally > 0s
+    :durable_save => @saved_locally == 0s and @saved_durably > 0s
+    :beginning => @saved_locally == 0s and @saved_durably == 0s
+  }
+
   if @saved_locally > 0s { return :local_save }
   if @saved_durably > 0s { :durable_save } else { :beginning }
 }
