@@ -155,6 +155,14 @@ pub DamagedSnapshot is Shown {
 
 // Returns all that the adviser has been told, in under a kilobyte, so that it can outlive its job.
 pub fn Adviser.snapshot(self) -> List<u8> {
+  // With any good settings, it's accepted, and brings back the ledger and all that was learned.
+  claim every settings: Settings {
+    if Adviser.new(settings) returns _ {
+      restored = Adviser.restore(settings, result)
+      restored.ledger == @ledger and restored.experience == @experience
+    }
+  }
+
   var out = bytes.encode(History { ledger: @ledger, experience: @experience })
   out.put_le32(crc.crc32(0, out))
   out
@@ -167,6 +175,11 @@ pub fn Adviser.restore(settings: Settings, snapshot: [u8]) -> Adviser
   claim if succeeds {
     result.ceiling == settings.ceiling
       and result.durable_ceiling == (settings.durable_ceiling else settings.ceiling)
+      and result.guesses == settings.guesses
+      and identical(
+        result.plan,
+        best_plan(result.estimates(), result.ceiling, result.durable_ceiling),
+      )
   }
 
   var adviser = Adviser.new(settings)
