@@ -18,6 +18,12 @@
 5. I'm never told to make a save that would protect nothing new.
 6. A report that's refused changes nothing, and one that makes sense is never refused.
 7. Following the advice wastes about as little time as the best fixed schedule would have.
+8. I'm sent back to a save that finished and survived, and it holds exactly the work that's still
+   called useful.
+9. A snapshot brings back my totals, my work at risk and all that had been learned, unchanged.
+10. If I follow the advice, an interruption costs me less than its ceiling and one step, even if it
+    kills the adviser too. While one store is down, a crash costs less than the ceiling and two
+    steps. Nothing limits the cost of a machine loss while the durable store is down.
 
 ## Other rules that a user would notice
 - Useful work is all work that hasn't been lost, saved or not, so an interruption can lower it.

@@ -56,6 +56,7 @@ pub type Adviser {
   experience: Experience,
 }
   claim @ceiling > 0s and @durable_ceiling > 0s
+  claim @plan.fallback_interval <= @ceiling
 
 pub fn Adviser.new(settings: Settings) -> Adviser fails BadSettings {
   claim succeeds
@@ -113,6 +114,11 @@ pub fn Adviser.advise(self) -> Advice {
   claim if not_durable >= @durable_ceiling { result is :save(_) }
   claim if not_durable >= @durable_ceiling and @ledger.failed_save != :durable {
     result == :save(:durable)
+  }
+
+  // At the ceiling, a store that has just failed isn't asked again before the other one.
+  claim if @ledger.unsaved >= @ceiling and @ledger.failed_save is some(level) {
+    result != :save(level)
   }
 
   claim if result == :save(:local) { @ledger.unsaved > 0s }

@@ -35,11 +35,16 @@ fn Job.go_through(edit self, event: Event, edit adviser: Adviser) {
   }
 }
 
-// The ledger's useful work is the job's progress, and its saved work is in the job's saves.
+// The ledger's useful work is the job's progress.
 spec fn agrees(ledger: Ledger, job: Job) -> Bool {
+  knows_saves(ledger, job)
+    and job.progress == ledger.saved_durably + ledger.saved_locally + ledger.unsaved
+}
+
+// The ledger's saved work is in the job's saves. An old snapshot's may lack some unsaved work.
+spec fn knows_saves(ledger: Ledger, job: Job) -> Bool {
   saved = ledger.saved_durably + ledger.saved_locally
-  job.progress == saved + ledger.unsaved
-    and (job.durable else 0s) == ledger.saved_durably
+  (job.durable else 0s) == ledger.saved_durably
     and (job.local else 0s) <= saved
     and if ledger.saved_locally > 0s { job.local == saved }
 }
@@ -70,61 +75,173 @@ pub fn restart_after(
 }
 
 // The work between two safe points, and what goes wrong along the way.
-pub data Step { work: Duration, trouble: Trouble, save_time: Duration, recovery_time: Duration }
+pub data Step {
+  work: Duration,
+  trouble: Trouble,
+  save_time: Duration,
+  recovery_time: Duration,
+  // The store that's down. A save to it fails, and the job runs on.
+  down: Level? = none,
+  // Whether the step's interruption kills the adviser too, so that only its snapshot is left.
+  kills_adviser: Bool = false,
+  // A snapshot always follows a finished save or a recovery. This asks for one at the step's end.
+  ends_with_snapshot: Bool = false,
+}
+
 pub type Trouble = nothing | while_working(Interruption) | while_saving(Interruption)
 
 pub data WorstLoss { crash: Duration = 0s, machine_loss: Duration = 0s }
 
-// A job that follows the advice, and whose saves finish unless they're interrupted, never loses as
-// much as a ceiling and one step at once.
+// The most that a job which follows the advice can lose at once, as a setback to its own progress.
+// Either store may be down at any step, as long as the other isn't down at the very next one.
 pub fn follow_advice(settings: Settings, steps: [Step], longest_step: Duration) -> WorstLoss {
   require longest_step >= 0s, every step in steps { step.work <= longest_step }
-  spec crash_limit = settings.ceiling.micros() + longest_step.micros()
-  spec loss_limit =
-    (settings.durable_ceiling else settings.ceiling).micros() + longest_step.micros()
+  require every at in 1..steps.size { leaves_a_store_up(steps[at - 1].down, steps[at].down) }
+  spec stride = longest_step.micros()
+  spec crash_limit = settings.ceiling.micros() + stride
+  spec loss_limit = (settings.durable_ceiling else settings.ceiling).micros() + stride
+  spec both_stay_up = every step in steps { step.down is none }
+  spec durable_stays_up = every step in steps { step.down != :durable }
 
-  claim if succeeds {
-    result.crash.micros() < crash_limit and result.machine_loss.micros() < loss_limit
-  }
+  // A crash costs less than the ceiling and two steps, however long a store is down.
+  claim if succeeds { result.crash.micros() < crash_limit + stride }
+  claim if succeeds and both_stay_up { result.crash.micros() < crash_limit }
+  claim if succeeds and durable_stays_up { result.machine_loss.micros() < loss_limit }
 
-  var adviser = Adviser.new(settings), worst = WorstLoss {}
-  for step in steps {
-    invariant is_below_ceilings(adviser)
+  var adviser = Adviser.new(settings), job = Job {}, worst = WorstLoss {}
+  var snapshot = adviser.snapshot()
+  for at, step in steps {
+    invariant has_settings(adviser, settings) and agrees(adviser.ledger, job)
+    invariant knows_saves(Adviser.restore(settings, snapshot).ledger, job)
+    invariant meets_ceiling(adviser, stride, if at > 0 { steps[at - 1].down } else { none })
+    invariant if both_stay_up { adviser.ledger.unsaved < adviser.ceiling }
+    invariant if durable_stays_up { meets_durable_ceiling(adviser) }
+    invariant worst.crash.micros() < crash_limit + stride
+    invariant if both_stay_up { worst.crash.micros() < crash_limit }
+    invariant if durable_stays_up { worst.machine_loss.micros() < loss_limit }
 
-    interruption = take_step(edit adviser, step) else continue
-    lost_before = adviser.ledger.lost
-    adviser.report(:interrupted(interruption))
-    adviser.report(:recovered(step.recovery_time))
+    match job.take_step(step, edit adviser) {
+      :unsaved => if step.ends_with_snapshot { snapshot = adviser.snapshot() }
+      :saved => snapshot = adviser.snapshot()
+      :interrupted(interruption) => {
+        if step.kills_adviser { adviser = Adviser.restore(settings, snapshot) }
+        loss = job.restart(interruption, step.recovery_time, edit adviser)
+        snapshot = adviser.snapshot()
 
-    loss = adviser.ledger.lost - lost_before
-    match interruption {
-      :crash => worst.crash = max(worst.crash, loss)
-      :machine_loss => worst.machine_loss = max(worst.machine_loss, loss)
+        match interruption {
+          :crash => worst.crash = max(worst.crash, loss)
+          :machine_loss => worst.machine_loss = max(worst.machine_loss, loss)
+        }
+      }
     }
   }
 
   worst
 }
 
-spec fn is_below_ceilings(adviser: Adviser) -> Bool {
-  ledger = adviser.ledger
-  ledger.unsaved < adviser.ceiling
-    and ledger.unsaved + ledger.saved_locally < adviser.durable_ceiling
-    and ledger.failed_save is none
+fn leaves_a_store_up(down: Level?, next_down: Level?) -> Bool {
+  down is none or next_down is none or down == next_down
 }
 
-fn take_step(edit adviser: Adviser, step: Step) -> Interruption? {
-  adviser.report(:worked(step.work))
-  if step.trouble is :while_working(interruption) { return interruption }
+spec fn has_settings(adviser: Adviser, settings: Settings) -> Bool {
+  adviser.ceiling == settings.ceiling
+    and adviser.durable_ceiling == (settings.durable_ceiling else settings.ceiling)
+}
 
-  :save(level) = adviser.advise() else return none
-  if step.trouble is :while_saving(interruption) {
-    adviser.report(:save_unfinished(level, step.save_time))
-    return interruption
+// The work that this interruption would cost the job.
+spec fn Job.exposed_to(self, interruption: Interruption) -> Int {
+  kept = match interruption {
+    :crash => max(@local else 0s, @durable else 0s)
+    :machine_loss => @durable else 0s
   }
 
-  adviser.report(:saved(level, step.save_time))
-  none
+  @progress.micros() - kept.micros()
+}
+
+// The work is below the ceiling, unless it has just got there and its save met a store that's down.
+spec fn meets_ceiling(adviser: Adviser, stride: Int, down: Level?) -> Bool {
+  ledger = adviser.ledger
+  ledger.unsaved < adviser.ceiling
+    or (ledger.unsaved.micros() < adviser.ceiling.micros() + stride
+      and down is not none
+      and ledger.failed_save == down)
+}
+
+spec fn meets_durable_ceiling(adviser: Adviser) -> Bool {
+  ledger = adviser.ledger
+  ledger.unsaved + ledger.saved_locally < adviser.durable_ceiling and ledger.failed_save != :durable
+}
+
+type Ending = unsaved | saved | interrupted(Interruption)
+
+fn Job.take_step(edit self, step: Step, edit adviser: Adviser) -> Ending {
+  proved require agrees(adviser.ledger, self)
+  spec before = old adviser
+  spec runs_on = succeeds and result is not :interrupted(_)
+
+  claim adviser.ceiling == before.ceiling and adviser.durable_ceiling == before.durable_ceiling
+  claim if succeeds { agrees(adviser.ledger, self) }
+  claim if succeeds and result != :saved { @local == old @local and @durable == old @durable }
+  claim if succeeds {
+    @exposed_to(:crash) <= before.ledger.unsaved.micros() + step.work.micros()
+      and @exposed_to(:machine_loss) <= (old self).exposed_to(:machine_loss) + step.work.micros()
+  }
+
+  // The job only runs on at the ceiling if its save failed, and not in the store that failed last.
+  claim if runs_on and adviser.ledger.unsaved >= adviser.ceiling {
+    step.down is not none
+      and adviser.ledger.failed_save == step.down
+      and before.ledger.failed_save != step.down
+  }
+
+  claim if succeeds and meets_durable_ceiling(before) and step.down != :durable {
+    if runs_on {
+      meets_durable_ceiling(adviser)
+    } else {
+      adviser.ledger.saved_locally < adviser.durable_ceiling
+    }
+  }
+
+  @go_through(:worked(step.work), edit adviser)
+  if step.trouble is :while_working(interruption) { return :interrupted(interruption) }
+
+  :save(level) = adviser.advise() else return :unsaved
+  if step.trouble is :while_saving(interruption) {
+    @go_through(:save_unfinished(level, step.save_time), edit adviser)
+    return :interrupted(interruption)
+  }
+
+  if step.down == level {
+    @go_through(:save_unfinished(level, step.save_time), edit adviser)
+    return :unsaved
+  }
+
+  @go_through(:saved(level, step.save_time), edit adviser)
+  :saved
+}
+
+// Returns the progress that the job has lost.
+fn Job.restart(
+  edit self,
+  interruption: Interruption,
+  took: Duration,
+  edit adviser: Adviser,
+) -> Duration {
+  proved require knows_saves(adviser.ledger, self) and @progress >= 0s
+  claim adviser.ceiling == old adviser.ceiling
+  claim adviser.durable_ceiling == old adviser.durable_ceiling
+  claim if succeeds { agrees(adviser.ledger, self) }
+  claim if succeeds { result.micros() == (old self).exposed_to(interruption) }
+  claim if succeeds {
+    adviser.ledger.unsaved == 0s
+      and adviser.ledger.saved_locally <= old adviser.ledger.saved_locally
+      and adviser.ledger.failed_save is none
+  }
+
+  reached = @progress
+  @go_through(:interrupted(interruption), edit adviser)
+  @go_through(:recovered(took), edit adviser)
+  reached - @progress
 }
 
 // However many saves are begun and not finished, an interruption costs what it would have with

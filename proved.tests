@@ -1,15 +1,46 @@
 import ./checkpoint { Estimates }
 
+const guesses = Estimates { between_crashes: 1_000_000h, between_machine_losses: 1_000_000h }
+const two_ceilings = Settings { ceiling: 10m, durable_ceiling: 30m, guesses }
+const quiet = Step { work: 1m, trouble: :nothing, save_time: 1s, recovery_time: 1s }
+
 test "a job can come close to the proved limits on its losses" {
-  guesses = Estimates { between_crashes: 1_000_000h, between_machine_losses: 1_000_000h }
-  settings = Settings { ceiling: 10m, durable_ceiling: 30m, guesses }
-  quiet = Step { work: 1m, trouble: :nothing, save_time: 1s, recovery_time: 1s }
   steps = List.filled(9, quiet)
     + [Step { ..quiet, trouble: :while_saving(:crash) }]
     + List.filled(29, quiet)
     + [Step { ..quiet, trouble: :while_saving(:machine_loss) }]
 
-  expect follow_advice(settings, steps, 1m) == WorstLoss { crash: 10m, machine_loss: 30m }
+  expect follow_advice(two_ceilings, steps, 1m) == WorstLoss { crash: 10m, machine_loss: 30m }
+}
+
+test "a killed job loses the work that its last snapshot never heard of too" {
+  usual = Step { ..quiet, kills_adviser: true, ends_with_snapshot: each(false, true) }
+  before = List.filled(26, usual)
+  crash = before + [Step { ..usual, trouble: :while_working(:crash) }]
+  loss = before + [Step { ..usual, trouble: :while_working(:machine_loss) }]
+  expect follow_advice(two_ceilings, crash, 1m) == WorstLoss { crash: 7m }
+  expect follow_advice(two_ceilings, loss, 1m) == WorstLoss { machine_loss: 27m }
+}
+
+test "a store that's down can add one step to a crash's cost" {
+  (settings, down) =
+    each<(Settings, Level)>((Settings { ceiling: 10m, guesses }, :durable), (two_ceilings, :local))
+
+  usual = Step { ..quiet, down }
+  steps = [Step { ..usual, work: 1m - 1us }]
+    + List.filled(10, usual)
+    + [Step { ..usual, trouble: :while_saving(:crash) }]
+
+  expect follow_advice(settings, steps, 1m).crash == 12m - 1us
+}
+
+test "while the durable store is down, only a machine loss can cost more than that" {
+  usual = Step { ..quiet, down: :durable }
+  outage = List.filled(599, usual)
+  crash = outage + [Step { ..usual, trouble: :while_saving(:crash) }]
+  loss = outage + [Step { ..usual, trouble: :while_saving(:machine_loss) }]
+  expect follow_advice(two_ceilings, crash, 1m) == WorstLoss { crash: 1m }
+  expect follow_advice(two_ceilings, loss, 1m) == WorstLoss { machine_loss: 10h }
 }
 
 test "a job restarts from the save that holds its useful work" {

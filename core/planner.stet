@@ -110,6 +110,9 @@ fn Model.best_with(self, stretches: Int, limit: Interval) -> Cycle {
 
 // The ceilings are part of the search, so that stretches divide them evenly.
 pub fn best_plan(estimates: Estimates, ceiling: Interval, durable_ceiling: Interval) -> Plan {
+  // While local saves fail, this is what gets a durable one at the ceiling.
+  claim result.fallback_interval <= ceiling
+
   model = Model.new(estimates)
   durable_only = model.best_with(1, min(ceiling, durable_ceiling))
   var best = durable_only, stretches = 2
