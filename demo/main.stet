@@ -88,6 +88,9 @@ fn resume(folders: Folders) -> (Adviser, Count) {
 
   // Only the wall clock can time this, and it may have been set back.
   adviser.report(:recovered(max(Clock.now() - journal.written, 0s)))
+
+  // Until this is written, the journal may count on a local save that the next one will replace.
+  write_journal(folders, adviser)
   Log.line("after a {interruption}, resuming from the {restart_point} at {count.next}")
   (adviser, count)
 }
