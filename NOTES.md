@@ -17,7 +17,12 @@
 4. An interruption costs me exactly the work that no surviving save holds.
 5. I'm never told to make a save that would protect nothing new.
 6. A report that's refused changes nothing, and one that makes sense is never refused.
-7. Following the advice wastes about as little time as the best fixed schedule would have.
+7. If interruptions come at random, and I run long enough to meet a couple of hundred, following the
+   advice wastes on average at most a tenth more time than the best fixed schedule would have. The
+   rule stops there. With a 5s local save, a 3m durable one, a 24h ceiling and the default guesses:
+   - A machine that's taken away after exactly 4 hours of running wastes about 18%, where a fixed
+     schedule wastes 8% or less.
+   - A two-day job on a very reliable machine wastes 3.0%, where a fixed schedule wastes 0.2%.
 8. I'm sent back to a save that finished and survived, and it holds exactly the work that's still
    called useful.
 9. A snapshot brings back my totals, my work at risk and all that had been learned, unchanged.

@@ -31,9 +31,10 @@ fn main() {
 }
 ```
 
-Two programs use the package:
+Three programs use the package:
 - demo/main.stet is a real job to start from, with a clock and files. Build it with `stet build demo/main.stet -o tmp/demo`, run `tmp/demo tmp/local tmp/durable`, kill it, and run it again.
 - simulation/main.stet compares the advice with fixed schedules on four kinds of machine. Build it with `stet build simulation/main.stet -o tmp/simulation`, and run `tmp/simulation`.
+- simulation/contest.stet searches for the best fixed schedules, and prints the table under "How good the advice is". Run it with `test/contest.sh`.
 
 ## What to report
 Each time is the time since the previous report. The adviser reads no clock, so the elapsed time is the sum of what you report.
@@ -66,6 +67,24 @@ If the adviser lives in the process that may die, write its snapshot somewhere d
 
 The plan is the schedule with the least expected waste, if interruptions come at random and the job waits for its saves. Reporting work and asking for advice take about 10 ns together. Any other report plans again, which takes less than 0.1 ms for ordinary estimates.
 
+## How good the advice is
+On long runs with random interruptions, it wastes on average at most a tenth more time than the best fixed schedule. Outside those limits it can waste many times more.
+
+These are simulated, with a 5s local save, a 3m durable one, a 24h ceiling and the default guesses. Each figure is the mean of eight seeds, and a single run can be further off. The fixed schedule is the best of a grid, chosen in hindsight.
+
+| Time wasted | Advised | Best fixed |
+|-|-:|-:|
+| Cluster, 50 days | 8.0% | 7.6% |
+| Spot market, 20 days | 32.9% | 32.5% |
+| Flaky driver, 10 days | 17.5% | 17.0% |
+| Quiet server, 5 years | 1.5% | 1.5% |
+| **Machine taken away after exactly 4 hours of running,** 30 days | 17.7% | 6.6% |
+| **Never interrupted, 2 days** | 3.0% | 0.2% |
+| **Quiet server, 30 days** | 1.5% | 0.8% |
+
+- **Interruptions that come on a timetable.** The adviser learns how often they come, and not when, so it saves all along the way where one save just before the end would do. If you know your time limit, save on a schedule of your own, and report those saves.
+- **A job that meets few interruptions.** The default guesses are a crash every hour and a machine loss every day, and quiet time relaxes them only slowly. If you know that your machine is reliable, say so in `Settings.guesses`.
+
 ## What's proved
 - Useful work, lost work, saving and recovery add up exactly to the elapsed time, and each report's time goes to the right one.
 - An unfinished save protects nothing. A crash loses exactly the work with no finished save, and a machine loss exactly the work with no finished durable save.
@@ -76,5 +95,5 @@ The plan is the schedule with the least expected waste, if interruptions come at
 
 ## What's only tested
 - The estimates, the restart point, and that a snapshot reads back and a damaged one is refused.
-- That the plan is good. It's compared with Young's and Daly's formulas and with a search of a grid. In four simulated worlds, an adviser that starts from the default guesses wastes at most a tenth more time than a fixed schedule planned from the true rates.
+- That the plan is good. It's compared with Young's and Daly's formulas and with a search of a grid. The advice is simulated against a schedule planned from the true rates, and against the fixed schedules above.
 - Falling back on one kind of save while the other is failing.

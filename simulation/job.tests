@@ -47,3 +47,21 @@ test "a job whose durable saves hardly ever finish still makes progress" {
   job.run(:follow_advice, Estimates { ..worlds.flaky_driver, durable_save: 2h }, day)
   expect job.wasted_share() < 0.5
 }
+
+test "a fixed schedule does the same whether or not the adviser is told" (seed: Int) {
+  var told = Job.new(Settings { ceiling: day }, seed, 10m)
+  var untold = Job.new(Settings { ceiling: day }, seed, 10m, tells_adviser: false)
+  told.run(:fixed(10m, 30m), worlds.spot_market, 6h)
+  untold.run(:fixed(10m, 30m), worlds.spot_market, 6h)
+  expect (untold.clock, untold.progress) == (told.clock, told.progress)
+}
+
+test "like clockwork, the machine goes after exactly its mean time" {
+  var job = Job.new(Settings { ceiling: day }, 1, timing: :like_clockwork)
+  job.run(:follow_advice, worlds.four_hour_queue, 9h)
+  ledger = job.adviser.ledger
+
+  // Two gaps have closed, and the estimate spreads all of the running time over them.
+  expect job.adviser.estimates().between_machine_losses == (ledger.elapsed - ledger.recovery) / 2
+  expect job.until_machine_loss == 12h - (ledger.elapsed - ledger.recovery)
+}

@@ -19,3 +19,18 @@ pub const quiet_server = Estimates {
   between_crashes: 200h,
   between_machine_losses: 900h,
 }
+
+const hardly_ever = 1_000_000h
+
+pub const untroubled = Estimates {
+  ..cluster,
+  between_crashes: hardly_ever,
+  between_machine_losses: hardly_ever,
+}
+
+// A batch queue with a time limit, when its interruptions are run like clockwork.
+pub const four_hour_queue = Estimates {
+  ..untroubled,
+  between_machine_losses: 4h,
+  machine_recovery: 10m,
+}
