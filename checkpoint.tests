@@ -34,8 +34,22 @@ test "a ceiling has to be positive" {
 }
 
 test "a guess can't be negative" {
-  guesses = Estimates { machine_recovery: -1s }
+  guesses = each(
+    Estimates { local_save: -1us },
+    Estimates { durable_save: -1us },
+    Estimates { between_crashes: -1us },
+    Estimates { between_machine_losses: -1us },
+    Estimates { local_recovery: -1us },
+    Estimates { durable_recovery: -1us },
+    Estimates { machine_recovery: -1us },
+    Estimates { machine_recovery: -1s },
+  )
+
   expect Adviser.new(Settings { ceiling: 1h, guesses }) fails :negative_guess
+}
+
+test "a guess can be 0s" {
+  expect Adviser.new(Settings { ceiling: 1h, guesses: Estimates { local_save: 0s } }) succeeds
 }
 
 test "the caller's guesses give way to what it reports" {
