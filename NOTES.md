@@ -28,7 +28,8 @@
 9. A snapshot brings back my totals, my work at risk and all that had been learned, unchanged.
 10. If I follow the advice, an interruption costs me less than its ceiling and one step, even if it
     kills the adviser too. While one store is down, a crash costs less than the ceiling and two
-    steps. Nothing limits the cost of a machine loss while the durable store is down.
+    steps. Nothing limits the cost of a machine loss while the durable store is down, or of a crash
+    while both are.
 
 ## Other rules that a user would notice
 - Useful work is all work that hasn't been lost, saved or not, so an interruption can lower it.

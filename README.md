@@ -63,7 +63,7 @@ A report fails if its time is negative, if it's work or a save during a recovery
 | `plan` | The current `interval` between saves, the `durable_interval`, and the `useful_share` that they should give. |
 | `snapshot()`, `Adviser.restore(settings, bytes)` | Carry the adviser across the death of its process, in under a kilobyte. |
 
-If the adviser lives in the process that may die, write its snapshot somewhere durable, apart from the job's saves, as the demo does. Do that after every save and recovery at least. Work since the last snapshot is unknown to the adviser unless you report it.
+If the adviser lives in the process that may die, write its snapshot somewhere durable, apart from the job's saves, as the demo does. Do that after every save and recovery at least. Work since the last snapshot is unknown to the adviser unless you report it, so it's missing from the totals, and interruptions seem closer together than they are.
 
 The plan is the schedule with the least expected waste, if interruptions come at random and the job waits for its saves. Reporting work and asking for advice take about 10 ns together. Any other report plans again, which takes less than 0.1 ms for ordinary estimates.
 
@@ -88,12 +88,30 @@ These are simulated, with a 5s local save, a 3m durable one, a 24h ceiling and t
 ## What's proved
 - Useful work, lost work, saving and recovery add up exactly to the elapsed time, and each report's time goes to the right one.
 - An unfinished save protects nothing. A crash loses exactly the work with no finished save, and a machine loss exactly the work with no finished durable save.
-- At either ceiling the advice is to save, whatever has been learned. At the durable ceiling the save is durable, unless the latest save was a durable one that failed.
-- A job that follows the advice, and whose saves finish unless they're interrupted, always loses less than its ceiling plus one step to a crash, and less than its durable ceiling plus one step to a machine loss (proved.stet).
+- At either ceiling the advice is to save, whatever has been learned. At the durable ceiling the save is durable, unless the latest save was a durable one that failed. When unsaved work is at `ceiling` and the latest save failed, with no interruption since, the advice is for the other kind.
 - No save is advised that would protect nothing new.
 - A report is refused only for the reasons above, and then changes nothing.
+- After an interruption, whatever was reported before it, the restart point is a save that finished and survived, or the beginning. It holds exactly the work that the ledger calls useful, and no surviving save holds more.
+- A snapshot is accepted by `restore`, with any good settings. It brings back the whole ledger, with its totals and its work at risk, and all that had been learned.
+- A job that follows the advice loses less than this to any one interruption, where a step is its longest stretch of work between safe points. That holds even if its process is killed, and it carries on from a snapshot.
+
+| Saves that fail while the job runs on | A crash | A machine loss |
+|-|-|-|
+| None | `ceiling` and one step | `durable_ceiling` and one step |
+| Only local ones | `ceiling` and two steps | `durable_ceiling` and one step |
+| Durable ones, or both kinds but never at neighboring safe points | `ceiling` and two steps | No limit |
+| Both kinds, one after the other | No limit | No limit |
+
+### Where the proofs stop
+The restart point and the limits on losses are proved of a model job, in proved.stet, that keeps its own progress and saves and calls the real adviser.
+- That job reports truly, keeps each save until the next of its kind is whole, and loses local saves only in a machine loss.
+- It restores with the settings that it had, and writes a snapshot together with each finished save and each recovery. A real job can be killed between a save and its snapshot. The adviser then doesn't know of that save, so the file that it replaced may hold more work than the ledger calls useful.
+- In the limits on losses, a recovery isn't itself interrupted.
+- The snapshot's proof is about bytes that come back unchanged, to the same build.
 
 ## What's only tested
-- The estimates, the restart point, and that a snapshot reads back and a damaged one is refused.
+- The estimates, which reason a refusal gives, and that each negative guess is refused.
+- That a damaged snapshot is refused, and that one from an earlier build reads back.
 - That the plan is good. It's compared with Young's and Daly's formulas and with a search of a grid. The advice is simulated against a schedule planned from the true rates, and against the fixed schedules above.
-- Falling back on one kind of save while the other is failing.
+- When saves are advised below the ceilings, and of which kind, including while one store is failing. Advice to save far too often would meet every proof.
+- The demo.

@@ -92,7 +92,7 @@ pub type Trouble = nothing | while_working(Interruption) | while_saving(Interrup
 
 pub data WorstLoss { crash: Duration = 0s, machine_loss: Duration = 0s }
 
-// The most that a job which follows the advice can lose at once, as a setback to its own progress.
+// Returns the most that a job which follows the advice loses at once, by its own progress.
 // Either store may be down at any step, as long as the other isn't down at the very next one.
 pub fn follow_advice(settings: Settings, steps: [Step], longest_step: Duration) -> WorstLoss {
   require longest_step >= 0s, every step in steps { step.work <= longest_step }
@@ -116,9 +116,11 @@ pub fn follow_advice(settings: Settings, steps: [Step], longest_step: Duration) 
     invariant meets_ceiling(adviser, stride, if at > 0 { steps[at - 1].down } else { none })
     invariant if both_stay_up { adviser.ledger.unsaved < adviser.ceiling }
     invariant if durable_stays_up { meets_durable_ceiling(adviser) }
+
+    // The claims hold of the losses so far.
     invariant worst.crash.micros() < crash_limit + stride
-    invariant if both_stay_up { worst.crash.micros() < crash_limit }
-    invariant if durable_stays_up { worst.machine_loss.micros() < loss_limit }
+      and (if both_stay_up { worst.crash.micros() < crash_limit })
+      and (if durable_stays_up { worst.machine_loss.micros() < loss_limit })
 
     match job.take_step(step, edit adviser) {
       :unsaved => if step.ends_with_snapshot { snapshot = adviser.snapshot() }
