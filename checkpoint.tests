@@ -142,6 +142,22 @@ test "while the local disk is full, durable saves take over at their own best pa
   expect adviser.ledger.saved_durably > 30m
 }
 
+test "a job's own saves don't put off the save that it needs" {
+  (own, needed, within_minutes) = each<(Event, Level, Int)>(
+    (:saved(:local, 10s), :durable, 150),
+    (:save_unfinished(:local, 10s), :durable, 50),
+    (:save_unfinished(:durable, 10s), :local, 20),
+  )
+
+  var adviser = Adviser.new(costly)
+  for _ in 0..within_minutes {
+    adviser.report(:worked(1m))
+    adviser.report(own)
+  }
+
+  expect adviser.advise() == :save(needed)
+}
+
 test "a durable save that a crash cut short isn't taken for a broken store" {
   adviser = adviser_after(one_ceiling, [
     :worked(9m),
