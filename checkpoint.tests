@@ -158,6 +158,50 @@ test "a job's own saves don't put off the save that it needs" {
   expect adviser.advise() == :save(needed)
 }
 
+// What a job may do unasked, after a minute's work.
+type Habit = nothing | save_locally | fail_to_save(Level) | crash
+
+fn Habit.events(self) -> List<Event> {
+  match self {
+    :nothing => []
+    :save_locally => [:saved(:local, 10s)]
+    :fail_to_save(level) => [:save_unfinished(level, 10s)]
+    :crash => [:interrupted(:crash), :recovered(10s)]
+  }
+}
+
+// The job ignores the advice, and keeps its own count of the work that each store wasn't offered.
+test "whatever else a job does, neither store is left out for long" (habits: List<Habit>) {
+  if habits.is_empty() { return }
+
+  var adviser = Adviser.new(Settings { ceiling: 100h })
+  var progress = 0s, saved = 0s, offered_locally = 0s, offered_durably = 0s
+  for minute in 0..60 {
+    progress += 1m
+    adviser.report(:worked(1m))
+
+    habit = habits[minute % habits.size]
+    for event in habit.events() { adviser.report(event) }
+    match habit {
+      :nothing => {}
+      :save_locally => (saved, offered_locally) = (progress, progress)
+      :fail_to_save(:local) => offered_locally = progress
+      :fail_to_save(:durable) => offered_durably = progress
+      :crash => {
+        progress = saved
+        offered_locally = saved
+        offered_durably = min(offered_durably, saved)
+      }
+    }
+
+    if adviser.advise() == :keep_working {
+      plan = adviser.plan
+      expect progress - offered_locally < plan.interval * 2
+      expect progress - offered_durably < plan.durable_interval + plan.interval
+    }
+  }
+}
+
 test "a durable save that a crash cut short isn't taken for a broken store" {
   adviser = adviser_after(one_ceiling, [
     :worked(9m),
