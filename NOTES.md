@@ -43,8 +43,12 @@
 - The plan never takes recovery from a local save to be slower than from a durable one.
 - Local save times are forgotten after 20 durable saves in a row, so that they get measured again.
 - The plan changes at every report but `:worked`, and on `restore`.
-- Below the ceilings, a failed save is tried again after another interval of work. At a ceiling,
-  every safe point gets a save until one that meets it finishes.
+- Below the ceilings, a failed save is followed by another after an interval of work, or sooner if
+  the other store is overdue. At a ceiling, every safe point gets a save until one that meets it
+  finishes.
+- A job's own saves, finished or not, restart the interval but can't crowd out the other store. A
+  durable save is overdue half an interval after its planned time. After a failed durable save, a
+  local one is overdue at two intervals of unsaved work.
 - After a durable save fails, the next is local if there's unsaved work, even at the durable ceiling.
   While local saves fail, durable ones come at the pace that would be best with no local saves.
 - A ceiling has to be more than 0s, and a guess can't be negative. A `durable_ceiling` below

@@ -124,7 +124,7 @@ pub fn Adviser.advise(self) -> Advice {
   claim if result == :save(:local) { @ledger.unsaved > 0s }
   claim if result == :save(:durable) { not_durable > 0s }
 
-  if @is_at_a_ceiling() or @ledger.untried >= @plan.interval {
+  if @is_at_a_ceiling() or @ledger.untried >= @plan.interval or @is_a_store_overdue() {
     :save(@next_level())
   } else {
     :keep_working
@@ -134,6 +134,19 @@ pub fn Adviser.advise(self) -> Advice {
 // This looks at no estimate, so no run of good luck can put it off.
 fn Adviser.is_at_a_ceiling(self) -> Bool {
   @ledger.at_risk(:crash) >= @ceiling or @ledger.at_risk(:machine_loss) >= @durable_ceiling
+}
+
+// Any save restarts the interval. So if the job keeps making its own in one store, whether or not
+// they finish, only this gets the other store its turn.
+fn Adviser.is_a_store_overdue(self) -> Bool {
+  untried_durably = @ledger.at_risk(:machine_loss) - @ledger.tried_durably
+  if untried_durably >= @plan.durable_interval + @plan.interval / 2 { return true }
+
+  match @ledger.failed_save {
+    none => false
+    some(:local) => min(@ledger.unsaved, untried_durably) >= @plan.fallback_interval
+    some(:durable) => @ledger.unsaved >= @plan.interval * 2
+  }
 }
 
 fn Adviser.next_level(self) -> Level {

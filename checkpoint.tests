@@ -158,6 +158,21 @@ test "a job's own saves don't put off the save that it needs" {
   expect adviser.advise() == :save(needed)
 }
 
+test "a store that's overdue and down isn't tried at every safe point" {
+  own = each(Event.saved(:local, 10s), Event.save_unfinished(:local, 10s))
+  var adviser = Adviser.new(costly), tries = 0
+  for _ in 0..300 {
+    adviser.report(:worked(1m))
+    adviser.report(own)
+    if adviser.advise() == :save(:durable) {
+      adviser.report(:save_unfinished(:durable, 1s))
+      tries += 1
+    }
+  }
+
+  expect tries == if own is :saved(_, _) { 2 } else { 5 }
+}
+
 // What a job may do unasked, after a minute's work.
 type Habit = nothing | save_locally | fail_to_save(Level) | crash
 
@@ -298,5 +313,13 @@ test "a snapshot that an earlier build wrote still reads back" {
 
   adviser.replan()
   snapshot = codec.from_hex(earlier_snapshot.replace("\n", "")) else panic("it's in hex")
-  expect Adviser.restore(costly, snapshot) == adviser
+  var restored = Adviser.restore(costly, snapshot)
+  expect restored.ledger.failed_save == :durable and restored.ledger.untried == 1m
+  expect restored.experience == adviser.experience and restored.plan == adviser.plan
+
+  // That build didn't keep `tried_durably`, so the ledgers only agree once a failed save sets it.
+  expect restored.ledger.tried_durably == 0s
+  restored.report(:save_unfinished(:durable, 1s))
+  adviser.report(:save_unfinished(:durable, 1s))
+  expect restored == adviser
 }

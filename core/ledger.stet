@@ -21,6 +21,8 @@ pub type Ledger {
   pub readonly failed_save: Level? = none,
   // The part of `unsaved` that no save has yet been tried for.
   pub readonly untried: Duration = 0s,
+  // The part of the work with no durable save that one has been tried for, and didn't finish.
+  pub readonly tried_durably: Duration = 0s,
 }
   claim @unsaved >= 0s and @saved_locally >= 0s and @saved_durably >= 0s
   claim @lost >= 0s and @saving >= 0s and @recovery >= 0s
@@ -105,6 +107,13 @@ pub fn Ledger.record(edit self, event: Event) fails Refusal {
   } else {
     @untried = 0s
     @failed_save = if event is :save_unfinished(level, _) { level } else { none }
+  }
+
+  not_durable = @at_risk(:machine_loss)
+  @tried_durably = if event is :save_unfinished(:durable, _) {
+    not_durable
+  } else {
+    min(@tried_durably, not_durable)
   }
 }
 
