@@ -62,6 +62,12 @@ test "the stretches divide a ceiling evenly" {
   expect plan.interval == 9m / 4 and plan.durable_interval == 9m
 }
 
+test "a reliable job with ceilings of 10m and 1h saves every 10m, and durably every hour" {
+  calm = Estimates { ..typical, between_crashes: year, between_machine_losses: year }
+  plan = best_plan(Estimates { ..calm, local_save: 20s }, 10m, 1h)
+  expect plan.interval == 10m and plan.durable_interval == 1h
+}
+
 test "any estimates give a plan within the ceilings" (
   estimates: Estimates,
   ceiling: Interval,
