@@ -79,6 +79,28 @@ test "any estimates give a plan within the ceilings" (
   expect 0.0 <= plan.useful_share <= 1.0 + 1e-12
 }
 
+type Minutes = Int where 1 <= it <= 600
+
+test "with any ceilings, no other count of stretches wastes 1% less time than the plan" (
+  ceiling_minutes: Minutes,
+  durable_minutes: Minutes,
+) {
+  estimates = Estimates {
+    ..typical,
+    local_save: each(1s, 20s),
+    between_crashes: each(2h, year),
+    between_machine_losses: each(48h, year),
+  }
+
+  (ceiling, durable_ceiling) = (ceiling_minutes * 1m, durable_minutes * 1m)
+  waste = 1.0 - best_plan(estimates, ceiling, durable_ceiling).useful_share
+  model = Model.new(estimates)
+  for stretches in 1..=60 {
+    rival = model.best_with(stretches, min(ceiling, durable_ceiling / stretches))
+    expect 1.0 - rival.useful_share > 0.99 * waste
+  }
+}
+
 // The plain version works out one stretch after another, in seconds.
 fn plain_useful_share(estimates: Estimates, work: F64, stretches: Int) -> F64 {
   crash_rate = 1.0 / estimates.between_crashes.float_seconds()
