@@ -127,6 +127,14 @@ pub fn best_plan(estimates: Estimates, ceiling: Interval, durable_ceiling: Inter
     stretches += stretches.ceil_div(4)
   }
 
+  // The peak can be sharp where both ceilings are met at once, so those counts aren't left to luck.
+  fitting = durable_ceiling / ceiling
+  for count in [fitting, fitting + 1] {
+    if not 2 <= count <= durable_ceiling.micros() { continue }
+    cycle = model.best_with(count, min(ceiling, durable_ceiling / count))
+    if cycle.useful_share > best.useful_share { best = cycle }
+  }
+
   Plan {
     interval: best.interval,
     durable_interval: best.interval * best.stretches,
