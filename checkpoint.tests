@@ -113,6 +113,12 @@ test "a crash before any work doesn't leave the job saving at every step" {
   expect saves_in(60, edit adviser).size < 20
 }
 
+test "a crash just after the start doesn't bring an hour's durable save for a second's work" {
+  settings = Settings { ceiling: 24h, guesses: Estimates { local_save: 10ms, durable_save: 1h } }
+  story: List<Event> = [:worked(each(6s, 2s)), :interrupted(:crash), :recovered(1s), :worked(1s)]
+  expect adviser_after(settings, story).advise() == :save(:local)
+}
+
 // This plans a local save about every 8 minutes, and a durable one every few hours.
 const costly = Settings {
   ceiling: 100h,
