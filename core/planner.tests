@@ -76,7 +76,16 @@ test "any estimates give a plan within the ceilings" (
   plan = best_plan(estimates, ceiling, durable_ceiling)
   expect plan.interval <= ceiling and plan.interval <= plan.durable_interval <= durable_ceiling
   expect plan.fallback_interval <= min(ceiling, durable_ceiling)
-  expect 0.0 <= plan.useful_share <= 1.0 + 1e-12
+
+  // If the best share were 0, then the search would have had nothing to choose by.
+  expect 0.0 < plan.useful_share <= 1.0 + 1e-12
+}
+
+test "however slow durable saves get, the plan keeps its local ones" (extra: Interval) {
+  estimates = Estimates { ..typical, between_crashes: each(1m, 2h) }
+  usual = plan_for(estimates)
+  slower = plan_for(Estimates { ..estimates, durable_save: estimates.durable_save + extra })
+  expect slower.interval < usual.interval * 2 and slower.durable_interval > slower.interval
 }
 
 type Minutes = Int where 1 <= it <= 600
