@@ -46,9 +46,13 @@ fn Model.new(estimates: Estimates) -> Model {
   // were believed, local saves could stop, and then nothing would ever correct it.
   local_recovery = min(estimates.local_recovery, estimates.durable_recovery)
 
+  // A longer save than this multiplies every cycle's time alike, so it can't change which is best.
+  // But it could make them all too large for a float.
+  durable_save = min(micros(estimates.durable_save), 100.0 * uptime)
+
   Model {
     local_save: micros(estimates.local_save),
-    durable_save: micros(estimates.durable_save),
+    durable_save,
     uptime,
     loss_chance,
     life_after_local: life + (1.0 - loss_chance) * micros(local_recovery),
