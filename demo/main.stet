@@ -1,7 +1,7 @@
 // A real job that uses the package. It counts primes the slow way, and can be killed and run again.
 // To act out a machine loss, remove the local folder first.
 import bytes { Bytes }
-import checkpoint { Adviser, Estimates, Interruption, Ledger, Level, Settings }
+import checkpoint { Advice, Adviser, Estimates, Interruption, Ledger, Level, Settings }
 import io
 
 const limit = 20_000_000
@@ -95,6 +95,18 @@ fn resume(folders: Folders) -> (Adviser, Count) {
   (adviser, count)
 }
 
+fn start(folders: Folders) -> (Adviser, Count) {
+  job = if io.exists(folders.journal()) {
+    resume(folders)
+  } else {
+    (Adviser.new(settings), Count {})
+  }
+
+  io.make_folders(folders.local)
+  io.make_folders(folders.durable)
+  job
+}
+
 // `io.save` keeps the previous save until the new one is whole, which the adviser relies on.
 fn try_save(folders: Folders, level: Level, count: Count) -> Bool {
   io.save(folders.save_file(level), bytes.encode(count), durable: level == :durable) catch e {
@@ -104,6 +116,23 @@ fn try_save(folders: Folders, level: Level, count: Count) -> Bool {
 
   Log.line("{level} save at {count.next}")
   true
+}
+
+// Does all that has to be done at a safe point.
+fn follow(
+  advice: Advice,
+  folders: Folders,
+  count: Count,
+  edit adviser: Adviser,
+  edit stopwatch: Stopwatch,
+) {
+  if advice is :save(level) {
+    is_saved = try_save(folders, level, count)
+    took = stopwatch.lap()
+    adviser.report(if is_saved { :saved(level, took) } else { :save_unfinished(level, took) })
+  }
+
+  write_journal(folders, adviser)
 }
 
 fn print_accounts(ledger: Ledger) {
@@ -118,23 +147,12 @@ fn main() -> u8 {
   [local, durable] = Env.args() else return io.report(2, "usage: demo LOCAL_FOLDER DURABLE_FOLDER")
   folders = Folders { local: "{local}", durable: "{durable}" }
 
-  var adviser = Adviser.new(settings), count = Count {}
-  if io.exists(folders.journal()) { (adviser, count) = resume(folders) }
-  io.make_folders(folders.local)
-  io.make_folders(folders.durable)
-
+  var (adviser, count) = start(folders)
   var stopwatch = Stopwatch { last: Clock.monotonic() }
   while count.next < limit {
     count.step()
     adviser.report(:worked(stopwatch.lap()))
-
-    if adviser.advise() is :save(level) {
-      is_saved = try_save(folders, level, count)
-      took = stopwatch.lap()
-      adviser.report(if is_saved { :saved(level, took) } else { :save_unfinished(level, took) })
-    }
-
-    write_journal(folders, adviser)
+    follow(adviser.advise(), folders, count, edit adviser, edit stopwatch)
   }
 
   Console.print("{count.primes} primes below {limit}")
