@@ -19,3 +19,42 @@ test "a kill just after a save doesn't bring back a local save that was lost bef
   expect adviser.ledger.useful() == 0s and adviser.ledger.lost == 2s
   expect count == Count {}
 }
+
+const here = Folders { local: "local", durable: "durable" }
+
+// Each second of work counts one number, so a count shows how much work it holds.
+fn Count.work(self) -> Duration { (@next - 2) * 1s }
+
+fn work_and_follow(advice: Advice, edit adviser: Adviser, edit count: Count) {
+  count.next += 1
+  adviser.report(:worked(1s))
+  var stopwatch = Stopwatch { last: Clock.monotonic() }
+  follow(advice, here, count, edit adviser, edit stopwatch)
+}
+
+test "a kill between a save and its journal leaves the ledger true to the count" {
+  level = each(Level.all)
+  var (adviser, count) = start(here)
+  work_and_follow(:save(level), edit adviser, edit count)
+
+  // The job gets no further than its second save, since the journal can't be written.
+  Disk.denied = [here.journal().text()]
+  expect work_and_follow(:save(level), edit adviser, edit count) fails _
+  Disk.denied = []
+
+  (adviser, count) = start(here)
+  expect count.work() == adviser.ledger.useful() and count.work() == 1s
+}
+
+test "a power cut doesn't pass an old local save off as the newest" {
+  var (adviser, count) = start(here)
+  work_and_follow(:save(:local), edit adviser, edit count)
+  for name in io.list_names(here.local) { io.sync("{here.local}/{name}") }
+  io.sync(here.local)
+
+  work_and_follow(:save(:local), edit adviser, edit count)
+  Disk.restart(0)
+
+  (adviser, count) = start(here)
+  expect count.work() == adviser.ledger.useful()
+}
