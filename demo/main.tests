@@ -58,3 +58,38 @@ test "a power cut doesn't pass an old local save off as the newest" {
   (adviser, count) = start(here)
   expect count.work() == adviser.ledger.useful()
 }
+
+// How many changes to the disk come before the trouble.
+type Changes = Int where 0 <= it <= 24
+type Mishap = nothing | disk_error(Changes) | power_cut(Changes, seed: u8) | machine_loss
+
+// Every mishap ends in a kill, if the job hasn't stopped already.
+test "whenever the job stops, it resumes with exactly the ledger's useful work" (
+  steps: List<(Advice, Mishap)>,
+) {
+  var (adviser, count) = start(here)
+  for (advice, mishap) in steps {
+    before = adviser.ledger
+    match mishap {
+      :disk_error(changes) => Disk.failing_changes = [changes]
+      :power_cut(changes, _) => Disk.power_loss_after = changes
+      :nothing | :machine_loss => {}
+    }
+
+    work_and_follow(advice, edit adviser, edit count) catch _ { expect mishap != :nothing }
+    Disk.failing_changes = []
+    match mishap {
+      :nothing => continue
+      :disk_error(_) => Disk.kill_process()
+      :power_cut(_, seed) => Disk.restart(seed)
+      :machine_loss => io.remove_tree(here.local)
+    }
+
+    (adviser, count) = start(here)
+    expect count.work() == adviser.ledger.useful()
+
+    // No save that should have survived is given up.
+    expect count.work() >= before.saved_durably
+    if mishap is :disk_error(_) { expect count.work() >= before.useful() - before.unsaved }
+  }
+}
