@@ -65,6 +65,8 @@ A report fails if its time is negative, if it's work or a save during a recovery
 
 If the adviser lives in the process that may die, write its snapshot somewhere durable, apart from the job's saves, as the demo does. Do that after every save and recovery at least. Work since the last snapshot is unknown to the adviser unless you report it, so it's missing from the totals, and interruptions seem closer together than they are.
 
+Such a job has to keep its previous save until it has written the snapshot that knows of the new one. Otherwise a kill between the two leaves it a file that the ledger doesn't describe. The demo names each save for `ledger.useful()`, which after an interruption is also the name of the one to load.
+
 The plan is the schedule with the least expected waste, if interruptions come at random and the job waits for its saves. Reporting work and asking for advice take about 10 ns together. Any other report plans again, which takes less than 0.1 ms for ordinary estimates.
 
 ## How good the advice is
@@ -105,7 +107,7 @@ These are simulated, with a 5s local save, a 3m durable one, a 24h ceiling and t
 ### Where the proofs stop
 The restart point and the limits on losses are proved of a model job, in proved.stet, that keeps its own progress and saves and calls the real adviser.
 - That job reports truly, keeps each save until the next of its kind is whole, and loses local saves only in a machine loss.
-- It restores with the settings that it had, and writes a snapshot together with each finished save and each recovery. A real job can be killed between a save and its snapshot. The adviser then doesn't know of that save, so the file that it replaced may hold more work than the ledger calls useful.
+- It restores with the settings that it had, and writes a snapshot together with each finished save and each recovery. A real job can be killed between a save and its snapshot. If it has kept the previous save, as it should, that's the same as a kill during the save. That the demo does so is only tested.
 - In the limits on losses, a recovery isn't itself interrupted.
 - The snapshot's proof is about bytes that come back unchanged, to the same build.
 

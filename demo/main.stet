@@ -49,8 +49,14 @@ data Unreadable { file: Text }
 
 fn Folders.journal(self) -> Path { "{@durable}/adviser" }
 
-fn Folders.save_file(self, level: Level) -> Path {
-  if level == :local { "{@local}/count" } else { "{@durable}/count" }
+fn Folders.store(self, level: Level) -> Path {
+  if level == :local { @local } else { @durable }
+}
+
+// A save is named for the useful work that it holds. So a new one never replaces the one that the
+// journal counts on, and after an interruption the ledger names the very file to load.
+fn Folders.save_file(self, level: Level, work: Duration) -> Path {
+  "{@store(level)}/{level}-count-{work.micros()}"
 }
 
 fn load<T: Bytes<bytes.Anywhere> + Owned>(file: Path) -> T {
@@ -66,7 +72,9 @@ fn write_journal(folders: Folders, adviser: Adviser) {
 fn what_happened(folders: Folders, ledger: Ledger) -> Interruption {
   if not io.exists(folders.local) { return :machine_loss }
   if ledger.restart_point() != :local_save { return :crash }
-  saved = io.read(folders.save_file(:local)) catch io.Error { reason: :missing, .. } {
+  saved = io.read(
+    folders.save_file(:local, ledger.useful() - ledger.unsaved)
+  ) catch io.Error { reason: :missing, .. } {
     return :machine_loss
   }
 
@@ -80,16 +88,17 @@ fn resume(folders: Folders) -> (Adviser, Count) {
   adviser.report(:interrupted(interruption))
 
   restart_point = adviser.ledger.restart_point()
+  work = adviser.ledger.useful()
   count = match restart_point {
-    :local_save => load<Count>(folders.save_file(:local))
-    :durable_save => load<Count>(folders.save_file(:durable))
+    :local_save => load<Count>(folders.save_file(:local, work))
+    :durable_save => load<Count>(folders.save_file(:durable, work))
     :beginning => Count {}
   }
 
   // Only the wall clock can time this, and it may have been set back.
   adviser.report(:recovered(max(Clock.now() - journal.written, 0s)))
 
-  // Until this is written, the journal may count on a local save that the next one will replace.
+  // Until this is written, the journal may count on a local save that has been lost.
   write_journal(folders, adviser)
   Log.line("after a {interruption}, resuming from the {restart_point} at {count.next}")
   (adviser, count)
@@ -107,15 +116,23 @@ fn start(folders: Folders) -> (Adviser, Count) {
   job
 }
 
-// `io.save` keeps the previous save until the new one is whole, which the adviser relies on.
-fn try_save(folders: Folders, level: Level, count: Count) -> Bool {
-  io.save(folders.save_file(level), bytes.encode(count), durable: level == :durable) catch e {
+fn try_save(folders: Folders, level: Level, work: Duration, count: Count) -> Bool {
+  io.save(folders.save_file(level, work), bytes.encode(count), durable: level == :durable) catch e {
     Log.line("the {level} save failed: {e}")
     return false
   }
 
   Log.line("{level} save at {count.next}")
   true
+}
+
+fn remove_other_saves(folders: Folders, level: Level, work: Duration) {
+  for name in io.list_names(folders.store(level)) {
+    other = name.strip_prefix("{level}-count-")?.to_int() else continue
+    if other != work.micros() {
+      io.remove(folders.save_file(level, other * 1us), durable: false)
+    }
+  }
 }
 
 // Does all that has to be done at a safe point.
@@ -126,13 +143,18 @@ fn follow(
   edit adviser: Adviser,
   edit stopwatch: Stopwatch,
 ) {
-  if advice is :save(level) {
-    is_saved = try_save(folders, level, count)
-    took = stopwatch.lap()
-    adviser.report(if is_saved { :saved(level, took) } else { :save_unfinished(level, took) })
-  }
+  :save(level) = advice else return write_journal(folders, adviser)
 
+  work = adviser.ledger.useful()
+  is_saved = try_save(folders, level, work, count)
+  took = stopwatch.lap()
+  adviser.report(if is_saved { :saved(level, took) } else { :save_unfinished(level, took) })
   write_journal(folders, adviser)
+
+  // Only now has the journal stopped counting on the previous save.
+  if is_saved {
+    remove_other_saves(folders, level, work) catch e { Log.line("an old save is left: {e}") }
+  }
 }
 
 fn print_accounts(ledger: Ledger) {

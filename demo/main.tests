@@ -13,7 +13,7 @@ test "a kill just after a save doesn't bring back a local save that was lost bef
   // The machine is lost. On the next one, the job makes one small save and is killed at once.
   _ = resume(folders)
   io.make_folders(folders.local)
-  expect try_save(folders, :local, Count { next: 3, primes: 1 })
+  expect try_save(folders, :local, 2s, Count { next: 3, primes: 1 })
 
   (adviser, count) = resume(folders)
   expect adviser.ledger.useful() == 0s and adviser.ledger.lost == 2s
@@ -57,6 +57,17 @@ test "a power cut doesn't pass an old local save off as the newest" {
 
   (adviser, count) = start(here)
   expect count.work() == adviser.ledger.useful()
+}
+
+test "old saves are removed, and nothing else is" {
+  var (adviser, count) = start(here)
+  io.save("local/local-count-notes", "mine")
+  for level in [Level.local, :durable, :local, :durable, :local] {
+    work_and_follow(:save(level), edit adviser, edit count)
+  }
+
+  expect io.list_names(here.local) == ["local-count-5000000", "local-count-notes"]
+  expect io.list_names(here.durable) == ["adviser", "durable-count-4000000"]
 }
 
 // How many changes to the disk come before the trouble.

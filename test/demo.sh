@@ -23,7 +23,7 @@ kill_after_save durable
 grep -q "after a crash, resuming from the .*_save" log
 
 kill_after_save local
-: > local/count
+for save in local/local-count-*; do : > "$save"; done
 kill_after_save local
 # The kill may have come just after a durable save, and then the local one wasn't needed.
 grep -Eq "after a (machine_loss|crash), resuming from the durable_save" log
