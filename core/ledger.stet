@@ -37,6 +37,7 @@ pub type Ledger {
       + @recovery.micros()
 
   claim 0s <= @untried <= @unsaved
+  claim 0s <= @tried_durably <= @unsaved + @saved_locally
   claim if @recovering_from is not none { @unsaved == 0s }
   claim if @recovering_from is some(:machine_loss) { @saved_locally == 0s }
 
@@ -109,7 +110,7 @@ pub fn Ledger.record(edit self, event: Event) fails Refusal {
     @failed_save = if event is :save_unfinished(level, _) { level } else { none }
   }
 
-  not_durable = @at_risk(:machine_loss)
+  not_durable = @unsaved + @saved_locally
   @tried_durably = if event is :save_unfinished(:durable, _) {
     not_durable
   } else {
