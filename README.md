@@ -108,7 +108,7 @@ These are simulated, with a 5s local save, a 3m durable one, a 24h ceiling and t
 The restart point and the limits on losses are proved of a model job, in proved.stet, that keeps its own progress and saves and calls the real adviser.
 - That job reports truly, keeps each save until the next of its kind is whole, and loses local saves only in a machine loss.
 - It restores with the settings that it had, and writes a snapshot together with each finished save and each recovery. A real job can be killed between a save and its snapshot. If it has kept the previous save, as it should, that's the same as a kill during the save. That the demo does so is only tested.
-- In the limits on losses, a recovery isn't itself interrupted.
+- Interruptions during a recovery count together with the one that began it, as one of the worst kind among them.
 - The snapshot's proof is about bytes that come back unchanged, to the same build.
 
 ## What's only tested

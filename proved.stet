@@ -80,6 +80,8 @@ pub data Step {
   trouble: Trouble,
   save_time: Duration,
   recovery_time: Duration,
+  // The interruptions that come during the recovery.
+  setbacks: List<Interruption> = [],
   // The store that's down. A save to it fails, and the job runs on.
   down: Level? = none,
   // Whether the step's interruption kills the adviser too, so that only its snapshot is left.
@@ -127,10 +129,11 @@ pub fn follow_advice(settings: Settings, steps: [Step], longest_step: Duration) 
       :saved => snapshot = adviser.snapshot()
       :interrupted(interruption) => {
         if step.kills_adviser { adviser = Adviser.restore(settings, snapshot) }
-        loss = job.restart(interruption, step.recovery_time, edit adviser)
+        (worst_kind, loss) =
+          job.restart(interruption, step.setbacks, step.recovery_time, edit adviser)
         snapshot = adviser.snapshot()
 
-        match interruption {
+        match worst_kind {
           :crash => worst.crash = max(worst.crash, loss)
           :machine_loss => worst.machine_loss = max(worst.machine_loss, loss)
         }
@@ -222,18 +225,19 @@ fn Job.take_step(edit self, step: Step, edit adviser: Adviser) -> Ending {
   :saved
 }
 
-// Returns the progress that the job has lost.
+// Returns the worst of the interruptions, and the progress that the job has lost to them all.
 fn Job.restart(
   edit self,
   interruption: Interruption,
+  setbacks: [Interruption],
   took: Duration,
   edit adviser: Adviser,
-) -> Duration {
+) -> (Interruption, Duration) {
   proved require knows_saves(adviser.ledger, self) and @progress >= 0s
   claim adviser.ceiling == old adviser.ceiling
   claim adviser.durable_ceiling == old adviser.durable_ceiling
   claim if succeeds { agrees(adviser.ledger, self) }
-  claim if succeeds { result.micros() == (old self).exposed_to(interruption) }
+  claim if succeeds { result.1.micros() == (old self).exposed_to(result.0) }
   claim if succeeds {
     adviser.ledger.unsaved == 0s
       and adviser.ledger.saved_locally <= old adviser.ledger.saved_locally
@@ -241,9 +245,24 @@ fn Job.restart(
   }
 
   reached = @progress
+  var worst_kind = interruption
   @go_through(:interrupted(interruption), edit adviser)
+  for setback in setbacks {
+    invariant agrees(adviser.ledger, self) and adviser.ledger.unsaved == 0s
+    invariant adviser.ceiling == old adviser.ceiling
+    invariant adviser.durable_ceiling == old adviser.durable_ceiling
+    invariant adviser.ledger.saved_locally <= old adviser.ledger.saved_locally
+    invariant adviser.ledger.saved_durably == old adviser.ledger.saved_durably
+    invariant if worst_kind == :machine_loss { adviser.ledger.saved_locally == 0s }
+    invariant reached.micros() - @progress.micros() == (old self).exposed_to(worst_kind)
+
+    @go_through(:recovery_unfinished(took), edit adviser)
+    @go_through(:interrupted(setback), edit adviser)
+    if setback == :machine_loss { worst_kind = setback }
+  }
+
   @go_through(:recovered(took), edit adviser)
-  reached - @progress
+  (worst_kind, reached - @progress)
 }
 
 // However many saves are begun and not finished, an interruption costs what it would have with

@@ -22,6 +22,14 @@ test "a killed job loses the work that its last snapshot never heard of too" {
   expect follow_advice(two_ceilings, loss, 1m) == WorstLoss { machine_loss: 27m }
 }
 
+test "an interrupted recovery costs what the worst of its interruptions would" {
+  before = List.filled(26, quiet)
+  crash = Step { ..quiet, trouble: :while_working(:crash), setbacks: [:crash, :crash] }
+  loss = Step { ..crash, setbacks: [:machine_loss, :crash] }
+  expect follow_advice(two_ceilings, before + [crash], 1m) == WorstLoss { crash: 7m }
+  expect follow_advice(two_ceilings, before + [loss], 1m) == WorstLoss { machine_loss: 27m }
+}
+
 test "a store that's down can add one step to a crash's cost" {
   (settings, down) =
     each<(Settings, Level)>((Settings { ceiling: 10m, guesses }, :durable), (two_ceilings, :local))
