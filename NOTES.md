@@ -8,6 +8,19 @@
   interrupted stalls at that ceiling, and doesn't run on with more at risk than was allowed.
 - **What are the kinds of failure?** SPEC.md doesn't name them. There's one for each kind of save: a
   crash, which local saves survive, and a machine loss, which only durable saves survive.
+- **Should the advice cope with a fixed time limit?** SPEC.md speaks only of rates, so the plan takes
+  interruptions to be random. If a durable save takes about two fifths of the limit or more, a job
+  that loses its machine at each limit keeps no work at all, unless its ceiling leaves time to save.
+  One that only crashes there nearly stalls too, far below its ceilings, if the save takes almost all
+  of the limit. The alternatives are a setting for the limit, or saving sooner after each save that
+  was cut short.
+- **What should a job do when a store can't be used?** The advice is never to stop, so work at risk
+  grows without limit while the durable store is down. There's also no report for a durable save
+  that can't be read, so the ledger goes on counting it. The alternatives are advice to wait, and a
+  third kind of interruption.
+- **Where does time go that's none of the four kinds?** Writing a snapshot is neither work nor a save,
+  and has no report. The demo counts it as work, and counts the step or save that a kill cut short
+  as recovery.
 
 ## Rules that must always hold
 1. Useful work, lost work, saving and recovery add up exactly to the elapsed time.
@@ -17,9 +30,12 @@
 4. An interruption costs me exactly the work that no surviving save holds.
 5. I'm never told to make a save that would protect nothing new.
 6. A report that's refused changes nothing, and one that makes sense is never refused.
-7. If interruptions come at random, and I run long enough to meet a couple of hundred, following the
-   advice wastes on average at most a tenth more time than the best fixed schedule would have. The
-   rule stops there. With a 5s local save, a 3m durable one, a 24h ceiling and the default guesses:
+7. If interruptions come at random, and I run long enough to meet a couple of hundred, five or more
+   of them machine losses, following the advice wastes on average up to about a tenth more time than
+   the best fixed schedule would have. The rule stops there. With a 5s local save, a 3m durable one,
+   a 24h ceiling and the default guesses:
+   - A machine that crashes every 3 hours and is never lost wastes 4.3% in 25 days, where a fixed
+     schedule wastes 3.5%.
    - A machine that's taken away after exactly 4 hours of running wastes about 18%, where a fixed
      schedule wastes 8% or less.
    - A two-day job on a very reliable machine wastes 3.0%, where a fixed schedule wastes 0.2%.
@@ -27,9 +43,9 @@
    called useful.
 9. A snapshot brings back my totals, my work at risk and all that had been learned, unchanged.
 10. If I follow the advice, an interruption costs me less than its ceiling and one step, even if it
-    kills the adviser too. While one store is down, a crash costs less than the ceiling and two
-    steps. Nothing limits the cost of a machine loss while the durable store is down, or of a crash
-    while both are.
+    kills the adviser too, as long as I can write its snapshots. While one store is down, a crash
+    costs less than the ceiling and two steps. Nothing limits the cost of a machine loss while the
+    durable store is down, or of a crash while both are.
 
 ## Other rules that a user would notice
 - Useful work is all work that hasn't been lost, saved or not, so an interruption can lower it.

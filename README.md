@@ -67,10 +67,10 @@ If the adviser lives in the process that may die, write its snapshot somewhere d
 
 Such a job has to keep its previous save until it has written the snapshot that knows of the new one. Otherwise a kill between the two leaves it a file that the ledger doesn't describe. The demo names each save for `ledger.useful()`, which after an interruption is also the name of the one to load.
 
-The plan is the schedule with the least expected waste, if interruptions come at random and the job waits for its saves. Reporting work and asking for advice take about 10 ns together. Any other report plans again, which takes less than 0.1 ms for ordinary estimates.
+The plan is the schedule with the least expected waste, to within about 1% of that waste, if interruptions come at random and the job waits for its saves. Reporting work and asking for advice take 15 to 30 ns together. Any other report plans again, which takes less than 0.1 ms for ordinary estimates.
 
 ## How good the advice is
-On long runs with random interruptions, it wastes on average at most a tenth more time than the best fixed schedule. Outside those limits it can waste many times more.
+On long runs with random interruptions, five or more of them machine losses, it wastes on average up to about a tenth more time than the best fixed schedule. Outside those limits it can waste many times more, and under a tight time limit it can keep no work at all.
 
 These are simulated, with a 5s local save, a 3m durable one, a 24h ceiling and the default guesses. Each figure is the mean of eight seeds, and a single run can be further off. The fixed schedule is the best of a grid, chosen in hindsight.
 
@@ -78,14 +78,17 @@ These are simulated, with a 5s local save, a 3m durable one, a 24h ceiling and t
 |-|-:|-:|
 | Cluster, 50 days | 8.0% | 7.6% |
 | Spot market, 20 days | 32.9% | 32.5% |
-| Flaky driver, 10 days | 17.5% | 17.0% |
+| Flaky driver, 10 days | 17.2% | 17.0% |
 | Quiet server, 5 years | 1.5% | 1.5% |
 | **Machine taken away after exactly 4 hours of running,** 30 days | 17.7% | 6.6% |
 | **Never interrupted, 2 days** | 3.0% | 0.2% |
 | **Quiet server, 30 days** | 1.5% | 0.8% |
+| **Cluster that crashes but never loses its machine,** 25 days | 4.3% | 3.5% |
+| **Machine taken away after exactly 1 hour, with a 30m durable save,** 10 days | 99.8% | 68.0% |
 
 - **Interruptions that come on a timetable.** The adviser learns how often they come, and not when, so it saves all along the way where one save just before the end would do. If you know your time limit, save on a schedule of your own, and report those saves.
-- **A job that meets few interruptions.** The default guesses are a crash every hour and a machine loss every day, and quiet time relaxes them only slowly. If you know that your machine is reliable, say so in `Settings.guesses`.
+- **A time limit that a durable save takes much of.** From about two fifths, every advised save starts too late to finish, and the job never gets anywhere. Set a `ceiling` that leaves time for a step and the save.
+- **A job that meets few interruptions of one kind.** The default guesses are a crash every hour and a machine loss every day, and quiet time relaxes them only slowly. If you know that your machine is reliable, say so in `Settings.guesses`.
 
 ## What's proved
 - Useful work, lost work, saving and recovery add up exactly to the elapsed time, and each report's time goes to the right one.
@@ -107,6 +110,7 @@ These are simulated, with a 5s local save, a 3m durable one, a 24h ceiling and t
 ### Where the proofs stop
 The restart point and the limits on losses are proved of a model job, in proved.stet, that keeps its own progress and saves and calls the real adviser.
 - That job reports truly, keeps each save until the next of its kind is whole, and loses local saves only in a machine loss.
+- It can always write its snapshot, even while the durable store is down. If a real job can't, and runs on, then a kill costs it everything since the last one. The demo keeps its snapshot in the durable store, and stops when it can't write it.
 - It restores with the settings that it had, and writes a snapshot together with each finished save and each recovery. A real job can be killed between a save and its snapshot. If it has kept the previous save, as it should, that's the same as a kill during the save. That the demo does so is only tested.
 - Interruptions during a recovery count together with the one that began it, as one of the worst kind among them.
 - The snapshot's proof is about bytes that come back unchanged, to the same build.
@@ -114,6 +118,6 @@ The restart point and the limits on losses are proved of a model job, in proved.
 ## What's only tested
 - The estimates, which reason a refusal gives, and that each negative guess is refused.
 - That a damaged snapshot is refused, and that one from an earlier build reads back.
-- That the plan is good. It's compared with Young's and Daly's formulas and with a search of a grid. The advice is simulated against a schedule planned from the true rates, and against the fixed schedules above.
-- When saves are advised below the ceilings, and of which kind, including while one store is failing. Advice to save far too often would meet every proof.
+- That the plan is good. It's compared with Young's and Daly's formulas, with a search of a grid, and with each number of local saves up to 59 under drawn ceilings. The advice is simulated against a schedule planned from the true rates, and against the fixed schedules above.
+- When saves are advised below the ceilings, and of which kind, including while one store is failing, and while the job makes saves of its own. Advice to save far too often would meet every proof.
 - The demo.

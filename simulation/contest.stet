@@ -20,7 +20,7 @@ data Contest {
   allowed: F64 = 1.1,
 }
 
-// Each run has about 200 interruptions or more.
+// Each run has about 200 interruptions or more, and about five of them or more are machine losses.
 const long_runs: List<Contest> = [
   Contest { name: "Cluster, 50 days", world: worlds.cluster, length: 1200h },
   Contest { name: "Spot market, 20 days", world: worlds.spot_market, length: 480h },
@@ -44,6 +44,20 @@ const known_limits: List<Contest> = [
     allowed: 17.5,
   },
   Contest { name: "Quiet server, 30 days", world: worlds.quiet_server, length: 720h, allowed: 2.1 },
+  Contest {
+    name: "Cluster that's never lost, 25 days",
+    world: Estimates { ..worlds.cluster, between_machine_losses: worlds.hardly_ever },
+    length: 600h,
+    allowed: 1.25,
+  },
+  // The advice keeps next to no work here, so this row is only to show that.
+  Contest {
+    name: "Taken away every hour, 10 days",
+    world: worlds.one_hour_queue,
+    length: 240h,
+    timing: :like_clockwork,
+    allowed: 1.5,
+  },
 ]
 
 // The mean share of the time that's wasted, over all the seeds.

@@ -65,3 +65,9 @@ test "like clockwork, the machine goes after exactly its mean time" {
   expect job.adviser.estimates().between_machine_losses == (ledger.elapsed - ledger.recovery) / 2
   expect job.until_machine_loss == 12h - (ledger.elapsed - ledger.recovery)
 }
+
+test "a ceiling that leaves time to save gets a job through a tight time limit" {
+  var job = Job.new(Settings { ceiling: 20m }, each(1..=5), timing: :like_clockwork)
+  job.run(:follow_advice, worlds.one_hour_queue, 2 * day)
+  expect job.adviser.ledger.saved_durably > 12h
+}

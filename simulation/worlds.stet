@@ -20,7 +20,7 @@ pub const quiet_server = Estimates {
   between_machine_losses: 900h,
 }
 
-const hardly_ever = 1_000_000h
+pub const hardly_ever = 1_000_000h
 
 pub const untroubled = Estimates {
   ..cluster,
@@ -33,4 +33,11 @@ pub const four_hour_queue = Estimates {
   ..untroubled,
   between_machine_losses: 4h,
   machine_recovery: 10m,
+}
+
+// The same, with a time limit that a durable save takes half of.
+pub const one_hour_queue = Estimates {
+  ..four_hour_queue,
+  between_machine_losses: 1h,
+  durable_save: 30m,
 }
