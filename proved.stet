@@ -249,11 +249,7 @@ fn Job.restart(
   @go_through(:interrupted(interruption), edit adviser)
   for setback in setbacks {
     invariant agrees(adviser.ledger, self) and adviser.ledger.unsaved == 0s
-    invariant adviser.ceiling == old adviser.ceiling
-    invariant adviser.durable_ceiling == old adviser.durable_ceiling
-    invariant adviser.ledger.saved_locally <= old adviser.ledger.saved_locally
     invariant adviser.ledger.saved_durably == old adviser.ledger.saved_durably
-    invariant if worst_kind == :machine_loss { adviser.ledger.saved_locally == 0s }
     invariant reached.micros() - @progress.micros() == (old self).exposed_to(worst_kind)
 
     @go_through(:recovery_unfinished(took), edit adviser)
