@@ -1,33 +1,14 @@
 # Notes
 
 ## Open questions
-- **Is work that has only a local save "unsaved"?** SPEC.md gives one ceiling and two kinds of save.
-  If local saves satisfied it, losing the machine could still cost days. So by default the ceiling
-  applies to both, and reaching it gets a durable save. A user who can bear more for that rarer
-  failure sets `durable_ceiling`. The price is that a job whose durable saves are nearly always
-  interrupted stalls at that ceiling, and doesn't run on with more at risk than was allowed.
-- **What are the kinds of failure?** SPEC.md doesn't name them. There's one for each kind of save: a
-  crash, which local saves survive, and a machine loss, which only durable saves survive.
-- **Should the advice cope with a fixed time limit?** SPEC.md speaks only of rates, so the plan takes
-  interruptions to be random. If a durable save takes about two fifths of the limit or more, a job
-  that loses its machine at each limit keeps no work at all, unless its ceiling leaves time to save.
-  One that only crashes there nearly stalls too, far below its ceilings, if the save takes almost all
-  of the limit. The alternatives are a setting for the limit, or saving sooner after each save that
-  was cut short.
-- **What should a job do when a store can't be used?** The advice is never to stop, so work at risk
-  grows without limit while the durable store is down. There's also no report for a durable save
-  that can't be read, so the ledger goes on counting it. The alternatives are advice to wait, and a
-  third kind of interruption.
-- **Where does time go that's none of the four kinds?** Writing a snapshot is neither work nor a save,
-  and has no report. The demo counts it as work, and counts the step or save that a kill cut short
-  as recovery.
+None.
 
 ## Rules that must always hold
 1. Useful work, lost work, saving and recovery add up exactly to the elapsed time.
 2. A save that didn't finish protects nothing.
 3. When my unsaved work reaches my ceiling, the next safe point gets a save, however reliable things
    have seemed.
-4. An interruption costs me exactly the work that no surviving save holds.
+4. An interruption of any kind costs me exactly the work that no surviving save holds.
 5. I'm never told to make a save that would protect nothing new.
 6. A report that's refused changes nothing, and one that makes sense is never refused.
 7. If interruptions come at random, and I run long enough to meet a couple of hundred, five or more
@@ -42,12 +23,23 @@
 8. I'm sent back to a save that finished and survived, and it holds exactly the work that's still
    called useful.
 9. A snapshot brings back my totals, my work at risk and all that had been learned, unchanged.
-10. If I follow the advice, an interruption costs me less than its ceiling and one step, even if it
-    kills the adviser too, as long as I can write its snapshots. While one store is down, a crash
-    costs less than the ceiling and two steps. Nothing limits the cost of a machine loss while the
-    durable store is down, or of a crash while both are.
+   One that an earlier build wrote still reads back.
+10. If I follow the advice, a crash or a machine loss costs me less than its ceiling and one step,
+    even if it kills the adviser too, as long as I can write its snapshots. While one store is down,
+    a crash costs less than the ceiling and two steps. Nothing limits the cost of a total loss, of a
+    machine loss while the durable store is down, or of a crash while both are.
 
 ## Other rules that a user would notice
+- By default only a durable save meets the ceiling, even where that stalls a job whose durable saves
+  are cut short by crashes.
+- The advice is never to wait for a store.
+- Writing a snapshot gets no report of its own. Its time goes into the job's next report.
+- A total loss is an interruption that no save survives. It's accepted while running and during any
+  recovery, which then goes on. A later interruption in that recovery brings nothing back.
+- Only crashes and machine losses have a rate. In all that the adviser learns, a total loss counts
+  just as a machine loss would at that moment, so the two count once if they share a recovery.
+- The demo reports a total loss when the durable save that it must load is missing or can't be
+  decoded. Any other error in reading stops it, since the save may be fine.
 - Useful work is all work that hasn't been lost, saved or not, so an interruption can lower it.
 - Each estimate is the mean of the last 10 measurements. The first measurement replaces the guess.
 - Interruption rates count only time spent working or saving. Time since the last interruption
