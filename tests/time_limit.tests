@@ -53,6 +53,31 @@ test "a job whose machine goes every hour keeps its share of ten days" {
   expect job.percent_useful() >= least
 }
 
+type Minutes = Int where 10 <= it <= 600
+type Thousandths = Int where 10 <= it <= 1000
+
+// The step takes any part of the limit, and the save any part of what's left.
+test "under any limit that a step and a save fit in, work is kept, and goes on being kept" (
+  minutes: Minutes,
+  step_part: Thousandths,
+  save_part: Thousandths,
+  is_restored: Bool,
+) {
+  limit = minutes * 1m
+  step = limit * step_part / 1000
+  durable_save = (limit - step) * save_part / 1000
+  var job = Job { step, durable_save, is_restored }
+  for _ in 0..20 { _ = job.run(limit) }
+
+  // No run can keep more than it would with one save at its very end.
+  most = step * ((limit - durable_save) / step)
+  for _ in 0..4 {
+    var kept = 0s
+    for _ in 0..10 { kept += job.run(limit) }
+    expect kept >= most * 10 / 3
+  }
+}
+
 // `by_plan_alone` is the mean for these seeds with no rule against stalls.
 test "a job whose machine goes at random, once an hour, keeps what the plan alone would" {
   set_time_limit(120s)
