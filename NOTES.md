@@ -40,6 +40,16 @@ None.
   just as a machine loss would at that moment, so the two count once if they share a recovery.
 - The demo reports a total loss when the durable save that it must load is missing or can't be
   decoded. Any other error in reading stops it, since the save may be fine.
+- **The rule against stalls.** A run is the time spent working and saving between two machine
+  losses, and it's barren if no durable save finished in it. The fourth barren run since the last
+  durable save gives each run a deadline for its first one, at three quarters of that run's length.
+  Each further barren run takes a quarter off, or off its own length if that's less.
+  - A run under three quarters as long as one of the ten before it doesn't count.
+  - The first safe point from the deadline on gets a durable save, if there's work to protect. A run
+    gets one such try. If it fails or a crash cuts it short, the plan takes over.
+  - The deadline stays once work is kept, and is in the snapshot. It rises only when a run with a
+    durable save, and one of the ten before it, both had more room: to two fifths of what the
+    shorter of the two leaves after a save. It never puts off a save that the plan would advise.
 - Useful work is all work that hasn't been lost, saved or not, so an interruption can lower it.
 - Each estimate is the mean of the last 10 measurements. The first measurement replaces the guess.
 - Interruption rates count only time spent working or saving. Time since the last interruption
@@ -52,8 +62,8 @@ None.
 - Local save times are forgotten after 20 durable saves in a row, so that they get measured again.
 - The plan changes at every report but `:worked`, and on `restore`.
 - Below the ceilings, a failed save is followed by another after an interval of work, or sooner if
-  the other store is overdue. At a ceiling, every safe point gets a save until one that meets it
-  finishes.
+  the other store is overdue or the run reaches its deadline. At a ceiling, every safe point gets a
+  save until one that meets it finishes.
 - A job's own saves, finished or not, restart the interval but can't crowd out the other store. A
   durable save is overdue half an interval after its planned time. After a failed durable save, a
   local one is overdue at two intervals of unsaved work.

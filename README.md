@@ -70,7 +70,7 @@ Such a job has to keep its previous save until it has written the snapshot that 
 The plan is the schedule with the least expected waste, to within about 1% of that waste, if interruptions come at random and the job waits for its saves. Reporting work and asking for advice take 15 to 30 ns together. Any other report plans again, which takes less than 0.1 ms for ordinary estimates.
 
 ## How good the advice is
-On long runs with random interruptions, five or more of them machine losses, it wastes on average up to about a tenth more time than the best fixed schedule. Outside those limits it can waste many times more, and under a tight time limit it can keep no work at all.
+On long runs with random interruptions, five or more of them machine losses, it wastes on average up to about a tenth more time than the best fixed schedule. Outside those limits it can waste many times more.
 
 These are simulated, with a 5s local save, a 3m durable one, a 24h ceiling and the default guesses. Each figure is the mean of eight seeds, and a single run can be further off. The fixed schedule is the best of a grid, chosen in hindsight.
 
@@ -84,11 +84,30 @@ These are simulated, with a 5s local save, a 3m durable one, a 24h ceiling and t
 | **Never interrupted, 2 days** | 3.0% | 0.2% |
 | **Quiet server, 30 days** | 1.5% | 0.8% |
 | **Cluster that crashes but never loses its machine,** 25 days | 4.3% | 3.5% |
-| **Machine taken away after exactly 1 hour, with a 30m durable save,** 10 days | 99.8% | 68.0% |
+| **Machine taken away after exactly 1 hour, with a 30m durable save,** 10 days | 72.2% | 68.0% |
 
 - **Interruptions that come on a timetable.** The adviser learns how often they come, and not when, so it saves all along the way where one save just before the end would do. If you know your time limit, save on a schedule of your own, and report those saves.
-- **A time limit that a durable save takes much of.** From about two fifths, every advised save starts too late to finish, and the job never gets anywhere. Set a `ceiling` that leaves time for a step and the save.
+- **A time limit that a durable save or a step takes much of.** The planned save starts too late to finish, so the first few runs keep nothing. The next section says what happens then.
 - **A job that meets few interruptions of one kind.** The default guesses are a crash every hour and a machine loss every day, and quiet time relaxes them only slowly. If you know that your machine is reliable, say so in `Settings.guesses`.
+
+### When the machine keeps going before a save is done
+After four machine losses in a row with no durable save finished, the first durable save of each run is advised sooner, by a quarter at each further loss, until work is kept. It then stays that early, unless two runs show that there's room to spare. This needs no setting, and is in the snapshot. NOTES.md has the exact rule.
+
+| Useful time, with the machine lost after every hour, in ten days | Runs that keep nothing | Share |
+|-|-:|-:|
+| 1m steps, 20m durable save | 5 | 47% |
+| 1m steps, 30m durable save | 6 | 36% |
+| 1m steps, 45m durable save | 10 | 15% |
+| 25m steps, 15m durable save | 7 | 35% |
+
+A run that's much shorter than a recent one doesn't count, so jobs with random losses seldom meet the rule. In simulations it costs them under a tenth of a point, or up to half a point if a durable save takes longer than the mean run.
+
+Where it stops helping:
+- **No step and durable save can fit in a run,** or the durable store is down. Nothing is kept then. If that mends, the job may go on with as little as two fifths of the work that would fit.
+- **Crashes cut the saves short.** Only machine losses count, so report a time limit as one if it takes the machine. A run gets just one early try, so a crash or a failure during that save can cost the run.
+- **Some runs are much longer than the limit.** The ten runs after a long one don't count, and two long ones close together raise the deadline. If they keep coming, only they may keep any work.
+- **The snapshot misses reports.** A run is only as long as was reported, and a try that a crash cut short is advised again unless it's reported as `:save_unfinished`.
+- **You want the best schedule.** The rule doesn't look for it. If you know your limit, a `ceiling` that leaves time for a step and the save works from the first run.
 
 ## What's proved
 - Useful work, lost work, saving and recovery add up exactly to the elapsed time, and each report's time goes to the right one.
@@ -120,4 +139,5 @@ The restart point and the limits on losses are proved of a model job, in proved.
 - That a damaged snapshot is refused, and that one from an earlier build reads back.
 - That the plan is good. It's compared with Young's and Daly's formulas, with a search of a grid, and with each number of local saves up to 59 under drawn ceilings. The advice is simulated against a schedule planned from the true rates, and against the fixed schedules above.
 - When saves are advised below the ceilings, and of which kind, including while one store is failing, and while the job makes saves of its own. Advice to save far too often would meet every proof.
+- That a stalled job gets moving and stays so, under drawn limits, steps and saves, and that jobs with random losses hardly pay for that.
 - The demo.

@@ -124,11 +124,12 @@ pub fn Adviser.advise(self) -> Advice {
   claim if result == :save(:local) { @ledger.unsaved > 0s }
   claim if result == :save(:durable) { not_durable > 0s }
 
-  if @is_at_a_ceiling() or @ledger.untried >= @plan.interval or @is_a_store_overdue() {
-    :save(@next_level())
-  } else {
-    :keep_working
-  }
+  is_time_to_save = @is_at_a_ceiling()
+    or @ledger.untried >= @plan.interval
+    or @is_a_store_overdue()
+    or @is_running_out_of_time()
+
+  if is_time_to_save { :save(@next_level()) } else { :keep_working }
 }
 
 // This looks at no estimate, so no run of good luck can put it off.
@@ -149,12 +150,18 @@ fn Adviser.is_a_store_overdue(self) -> Bool {
   }
 }
 
+fn Adviser.is_running_out_of_time(self) -> Bool {
+  @experience.is_past_deadline() and @ledger.at_risk(:machine_loss) > 0s
+}
+
 fn Adviser.next_level(self) -> Level {
   // One broken store mustn't leave the job with no saves at all, so the other gets a turn.
   if @ledger.failed_save == :durable and @ledger.unsaved > 0s { return :local }
   if @ledger.failed_save == :local and @ledger.unsaved >= @plan.fallback_interval {
     return :durable
   }
+
+  if @is_running_out_of_time() { return :durable }
 
   // The durable save takes the place of whichever save is nearest to its planned time.
   due = min(@plan.durable_interval - @plan.interval / 2, @durable_ceiling)

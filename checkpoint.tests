@@ -245,6 +245,42 @@ test "one very slow local save doesn't end local saves for good" {
   expect adviser.estimates().local_save == 10s
 }
 
+// Twenty runs of an hour have kept nothing, so the next durable save is due within a minute.
+fn stalled(settings: Settings) -> Adviser {
+  var adviser = Adviser.new(settings)
+  for _ in 0..20 {
+    adviser.report(:worked(40m))
+    adviser.report(:save_unfinished(:durable, 20m))
+    adviser.report(:interrupted(:machine_loss))
+    adviser.report(:recovered(10m))
+  }
+
+  adviser
+}
+
+test "a stalled job isn't told to save until it has work to protect" {
+  var adviser = stalled(costly)
+  adviser.report(:save_unfinished(:local, 5m))
+  expect adviser.advise() == :keep_working
+  adviser.report(:worked(1s))
+  expect adviser.advise() == :save(:durable)
+}
+
+test "however a stalled job's early save ends, the plan takes over" {
+  var adviser = stalled(costly)
+  adviser.report(:worked(1m))
+  expect adviser.advise() == :save(:durable)
+
+  ending = each<List<Event>>(
+    [:saved(:durable, 20m)],
+    [:save_unfinished(:durable, 1s)],
+    [:save_unfinished(:durable, 1m), :interrupted(:crash), :recovered(1s)],
+  )
+
+  for event in ending { adviser.report(event) }
+  expect saves_in(3, edit adviser).is_empty()
+}
+
 test "a restored adviser knows all that the first one did" (story: List<Event>) {
   var adviser = Adviser.new(costly)
   for event in story {
@@ -328,4 +364,30 @@ test "a snapshot that an earlier build wrote still reads back" {
   restored.report(:save_unfinished(:durable, 1s))
   adviser.report(:save_unfinished(:durable, 1s))
   expect restored == adviser
+}
+
+// The last build with no rule against stalls wrote this one, partway through a recovery.
+const snapshot_from_before_stalls = """
+  82d861f0f2897f1512233e514374757d53854ab676c2fbe7819aaf408297172bbb1c004827ad01819aaf40819aaf4001
+  8242db3fee819aafea0100d2496b1b008c86478297172bbb00819aafea0200a493d600a493d61b008793038242db3fee
+  819aaf4000819aafea010046c3238bbe0c990e901a8c1cdb60aa8d38900f9144c1abe19ee9e0000000001c00157ed401
+  c06d2d1b005ed0b21b005ed0b21b00cd56271b008c86472084553f
+  """
+
+test "a snapshot that knows nothing of stalls still reads back" {
+  adviser = adviser_after(costly, [
+    :worked(20m),
+    :saved(:durable, 30m),
+    :worked(10m),
+    :interrupted(:machine_loss),
+    :recovered(10m),
+    :worked(40m),
+    :save_unfinished(:durable, 20m),
+    :interrupted(:machine_loss),
+    :recovery_unfinished(1m),
+  ])
+
+  hex = snapshot_from_before_stalls.replace("\n", "")
+  restored = Adviser.restore(costly, codec.from_hex(hex) else panic("it's in hex"))
+  expect restored.ledger == adviser.ledger and restored.estimates() == adviser.estimates()
 }

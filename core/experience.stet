@@ -2,6 +2,7 @@
 import bytes { Bytes }
 import ./events { Event, Interruption }
 import ./ledger { Ledger }
+import ./stall { Stall }
 
 // Mean times. The defaults are the guesses for a job that knows nothing yet. They expect cheap
 // saves and frequent trouble, since that mistake is soon found out and loses no work.
@@ -92,6 +93,7 @@ pub type Experience {
   durable_recoveries: Recent = Recent {},
   machine_recoveries: Recent = Recent {},
   recovery_so_far: Duration = 0s,
+  stall: Stall = Stall.new(),
 }
 
 pub Experience is Bytes
@@ -112,7 +114,10 @@ pub fn Experience.learn(edit self, event: Event, before: Ledger) {
     :saved(:local, took) => @local_saves.add_finished(took)
     :saved(:durable, took) => @count_durable_save(took)
     :save_unfinished(:local, took) => @local_saves.add_unfinished(took)
-    :save_unfinished(:durable, took) => @durable_saves.add_unfinished(took)
+    :save_unfinished(:durable, took) => {
+      @durable_saves.add_unfinished(took)
+      @stall.count_unfinished_durable_save(@machine_losses.open)
+    }
     :interrupted(kind) => @count_interruption(kind, before.recovering_from)
     :recovery_unfinished(took) => @recovery_so_far += took
     :recovered(took) => @count_recovery(replace(edit @recovery_so_far, 0s) + took, before)
@@ -121,6 +126,7 @@ pub fn Experience.learn(edit self, event: Event, before: Ledger) {
 
 fn Experience.count_durable_save(edit self, took: Duration) {
   @durable_saves.add_finished(took)
+  @stall.count_durable_save()
   @durable_saves_in_a_row = (@durable_saves_in_a_row + 1) % local_times_expire_after
   if @durable_saves_in_a_row == 0 { @local_saves = SaveTimes {} }
 }
@@ -130,8 +136,13 @@ fn Experience.count_durable_save(edit self, took: Duration) {
 fn Experience.count_interruption(edit self, kind: Interruption, recovering_from: Interruption?) {
   match kind {
     :crash => if recovering_from is none { @crashes.close() }
-    :machine_loss => if recovering_from != :machine_loss { @machine_losses.close() }
+    :machine_loss => if recovering_from != :machine_loss { @count_machine_loss() }
   }
+}
+
+fn Experience.count_machine_loss(edit self) {
+  @stall.end_run(@machine_losses.open, @machine_losses.closed.samples, @durable_saves.mean(0s))
+  @machine_losses.close()
 }
 
 fn Experience.count_recovery(edit self, took: Duration, before: Ledger) {
@@ -143,6 +154,9 @@ fn Experience.count_recovery(edit self, took: Duration, before: Ledger) {
     @durable_recoveries.add(took)
   }
 }
+
+// Whether earlier runs have shown that this one's first durable save can wait no longer.
+pub fn Experience.is_past_deadline(self) -> Bool { @stall.is_save_due(@machine_losses.open) }
 
 pub fn Experience.estimates(self, guesses: Estimates) -> Estimates {
   Estimates {

@@ -50,13 +50,13 @@ const known_limits: List<Contest> = [
     length: 600h,
     allowed: 1.25,
   },
-  // The advice keeps next to no work here, so this row is only to show that.
+  // The plan alone keeps next to no work here. This is the rule against stalls at work.
   Contest {
     name: "Taken away every hour, 10 days",
     world: worlds.one_hour_queue,
     length: 240h,
     timing: :like_clockwork,
-    allowed: 1.5,
+    allowed: 1.1,
   },
 ]
 

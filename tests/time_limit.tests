@@ -78,6 +78,27 @@ test "under any limit that a step and a save fit in, work is kept, and goes on b
   }
 }
 
+test "a limit that varies doesn't stop the job" (seed: Int) {
+  var job = Job { step: 1m, durable_save: 30m }, rng = random.new(seed)
+  while job.adviser.ledger.elapsed < 10 * day { _ = job.run(50m + rng.below(600) * 1s) }
+  expect job.percent_useful() >= 15.0
+}
+
+test "one run with no limit doesn't bring the stall back" {
+  var job = Job { step: 1m, durable_save: 30m }
+  for _ in 0..20 { _ = job.run(1h) }
+  _ = job.run(day)
+  for _ in 0..20 { expect job.run(1h) >= 20m }
+}
+
+test "a job that could keep nothing does well again once a save can fit" {
+  var job = Job { step: 1m, durable_save: 2h }
+  for _ in 0..50 { expect job.run(1h) == 0s }
+  job.durable_save = 30m
+  for _ in 0..10 { _ = job.run(1h) }
+  for _ in 0..20 { expect job.run(1h) >= 10m }
+}
+
 // `by_plan_alone` is the mean for these seeds with no rule against stalls.
 test "a job whose machine goes at random, once an hour, keeps what the plan alone would" {
   set_time_limit(120s)
