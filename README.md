@@ -46,6 +46,7 @@ Each time is the time since the previous report. The adviser reads no clock, so 
 | `:save_unfinished(level, took)` | A save failed, or was cut short. Keep the previous save until a new one is whole. |
 | `:interrupted(:crash)` | The job stopped, and its local saves survived. |
 | `:interrupted(:machine_loss)` | The job stopped, and only its durable saves survived. Use this for a local save that can't be read, too. |
+| `:interrupted(:total_loss)` | No save survived, as when the durable save is gone or can't be decoded. Report it while running or during a recovery, which then goes on. All useful work becomes lost, and **no ceiling limits that.** For the estimates and the rule against stalls it counts as a machine loss, and only once if it follows one. |
 | `:recovered(took)` | The job is ready to work again. Include the time that it was down. |
 | `:recovery_unfinished(took)` | Time was spent recovering, and the job isn't ready yet. |
 
@@ -59,7 +60,7 @@ A report fails if its time is negative, if it's work or a save during a recovery
 | `Settings.guesses` | `Estimates` to use until each thing has been measured. |
 | `advise()` | `:keep_working`, `:save(:local)` or `:save(:durable)`. |
 | `ledger` | `useful()`, `lost`, `saving`, `recovery` and `elapsed`, and also `at_risk(interruption)` and `restart_point()`. |
-| `estimates()` | The mean time of each kind of save and recovery, and between each kind of interruption. |
+| `estimates()` | The mean time of each kind of save and recovery, between crashes, and between machine losses. |
 | `plan` | The current `interval` between saves, the `durable_interval`, and the `useful_share` that they should give. |
 | `snapshot()`, `Adviser.restore(settings, bytes)` | Carry the adviser across the death of its process, in under a kilobyte. |
 
@@ -111,13 +112,13 @@ Where it stops helping:
 
 ## What's proved
 - Useful work, lost work, saving and recovery add up exactly to the elapsed time, and each report's time goes to the right one.
-- An unfinished save protects nothing. A crash loses exactly the work with no finished save, and a machine loss exactly the work with no finished durable save.
+- An unfinished save protects nothing. A crash loses exactly the work with no finished save, a machine loss exactly the work with no finished durable save, and a total loss all of the useful work.
 - At either ceiling the advice is to save, whatever has been learned. At the durable ceiling the save is durable, unless the latest save was a durable one that failed. When unsaved work is at `ceiling` and the latest save failed, with no interruption since, the advice is for the other kind.
 - No save is advised that would protect nothing new.
 - A report is refused only for the reasons above, and then changes nothing.
 - After an interruption, whatever was reported before it, the restart point is a save that finished and survived, or the beginning. It holds exactly the work that the ledger calls useful, and no surviving save holds more.
 - A snapshot is accepted by `restore`, with any good settings. It brings back the whole ledger, with its totals and its work at risk, and all that had been learned.
-- A job that follows the advice loses less than this to any one interruption, where a step is its longest stretch of work between safe points. That holds even if its process is killed, and it carries on from a snapshot.
+- A job that follows the advice loses less than this to any one crash or machine loss, where a step is its longest stretch of work between safe points. That holds even if its process is killed, and it carries on from a snapshot. A total loss has no limit.
 
 | Saves that fail while the job runs on | A crash | A machine loss |
 |-|-|-|
@@ -128,14 +129,14 @@ Where it stops helping:
 
 ### Where the proofs stop
 The restart point and the limits on losses are proved of a model job, in proved.stet, that keeps its own progress and saves and calls the real adviser.
-- That job reports truly, keeps each save until the next of its kind is whole, and loses local saves only in a machine loss.
+- That job reports truly, keeps each save until the next of its kind is whole, and loses saves only in the interruptions that it reports.
 - It can always write its snapshot, even while the durable store is down. If a real job can't, and runs on, then a kill costs it everything since the last one. The demo keeps its snapshot in the durable store, and stops when it can't write it.
 - It restores with the settings that it had, and writes a snapshot together with each finished save and each recovery. A real job can be killed between a save and its snapshot. If it has kept the previous save, as it should, that's the same as a kill during the save. That the demo does so is only tested.
 - Interruptions during a recovery count together with the one that began it, as one of the worst kind among them.
 - The snapshot's proof is about bytes that come back unchanged, to the same build.
 
 ## What's only tested
-- The estimates, which reason a refusal gives, and that each negative guess is refused.
+- The estimates, that a total loss counts in them as a machine loss, which reason a refusal gives, and that each negative guess is refused.
 - That a damaged snapshot is refused, and that one from an earlier build reads back.
 - That the plan is good. It's compared with Young's and Daly's formulas, with a search of a grid, and with each number of local saves up to 59 under drawn ceilings. The advice is simulated against a schedule planned from the true rates, and against the fixed schedules above.
 - When saves are advised below the ceilings, and of which kind, including while one store is failing, and while the job makes saves of its own. Advice to save far too often would meet every proof.

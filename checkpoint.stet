@@ -250,6 +250,7 @@ spec fn is_booked(before: Ledger, event: Event, after: Ledger) -> Bool {
     :saved(:durable, _) => (0s, 0s, before.saved_durably + not_durable, 0s)
     :interrupted(:crash) => (0s, before.saved_locally, before.saved_durably, before.unsaved)
     :interrupted(:machine_loss) => (0s, 0s, before.saved_durably, not_durable)
+    :interrupted(:total_loss) => (0s, 0s, 0s, before.saved_durably + not_durable)
     else => (before.unsaved + work, before.saved_locally, before.saved_durably, 0s)
   }
 

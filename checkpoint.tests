@@ -100,6 +100,32 @@ test "crashes bring local saves, and machine losses bring durable ones" {
   expect first == if kind == :crash { (2, :local) } else { (5, :durable) }
 }
 
+test "a job that finds its durable save gone starts again, and its later saves count" {
+  var adviser = adviser_after(Settings { ceiling: 24h }, [
+    :worked(10m),
+    :saved(:durable, 1m),
+    :worked(5m),
+    :saved(:local, 10s),
+    :worked(2m),
+    :interrupted(:machine_loss),
+    :recovery_unfinished(3m),
+    :interrupted(:total_loss),
+    :recovered(1m),
+  ])
+
+  ledger = adviser.ledger
+  expect ledger.useful() == 0s and ledger.lost == 17m and ledger.restart_point() == :beginning
+  expect ledger.saving == 70s and ledger.recovery == 4m and ledger.elapsed == 22m + 10s
+  expect adviser.estimates().between_machine_losses == 18m + 10s
+  expect adviser.estimates().machine_recovery == 4m
+
+  adviser.report(:worked(3m))
+  adviser.report(:saved(:durable, 1m))
+  adviser.report(:interrupted(:machine_loss))
+  expect adviser.ledger.restart_point() == :durable_save
+  expect adviser.ledger.useful() == 3m and adviser.ledger.lost == 17m
+}
+
 test "saves thin out as they get slower" {
   settings = Settings { ceiling: 100h }
   quick = adviser_after(settings, [:saved(:local, 1s), :saved(:durable, 1m)]).plan

@@ -28,7 +28,8 @@ fn Job.go_through(edit self, event: Event, edit adviser: Adviser) {
     :saved(:local, _) => @local = @progress
     :saved(:durable, _) => @durable = @progress
     :interrupted(interruption) => {
-      if interruption == :machine_loss { @local = none }
+      if interruption != :crash { @local = none }
+      if interruption == :total_loss { @durable = none }
       @progress = @progress_at(adviser.ledger.restart_point()) else 0s
     }
     :save_unfinished(_, _) | :recovered(_) | :recovery_unfinished(_) => {}
@@ -92,7 +93,7 @@ pub data Step {
 
 pub type Trouble = nothing | while_working(Interruption) | while_saving(Interruption)
 
-pub data WorstLoss { crash: Duration = 0s, machine_loss: Duration = 0s }
+pub data WorstLoss { crash: Duration = 0s, machine_loss: Duration = 0s, total_loss: Duration = 0s }
 
 // Returns the most that a job which follows the advice loses at once, by its own progress.
 // Either store may be down at any step, as long as the other isn't down at the very next one.
@@ -136,6 +137,7 @@ pub fn follow_advice(settings: Settings, steps: [Step], longest_step: Duration) 
         match worst_kind {
           :crash => worst.crash = max(worst.crash, loss)
           :machine_loss => worst.machine_loss = max(worst.machine_loss, loss)
+          :total_loss => worst.total_loss = max(worst.total_loss, loss)
         }
       }
     }
@@ -158,6 +160,7 @@ spec fn Job.exposed_to(self, interruption: Interruption) -> Int {
   kept = match interruption {
     :crash => max(@local else 0s, @durable else 0s)
     :machine_loss => @durable else 0s
+    :total_loss => 0s
   }
 
   @progress.micros() - kept.micros()
@@ -249,12 +252,13 @@ fn Job.restart(
   @go_through(:interrupted(interruption), edit adviser)
   for setback in setbacks {
     invariant agrees(adviser.ledger, self) and adviser.ledger.unsaved == 0s
-    invariant adviser.ledger.saved_durably == old adviser.ledger.saved_durably
+    invariant adviser.ledger.saved_durably
+      == if worst_kind == :total_loss { 0s } else { old adviser.ledger.saved_durably }
     invariant reached.micros() - @progress.micros() == (old self).exposed_to(worst_kind)
 
     @go_through(:recovery_unfinished(took), edit adviser)
     @go_through(:interrupted(setback), edit adviser)
-    if setback == :machine_loss { worst_kind = setback }
+    if worst_kind == :crash or setback == :total_loss { worst_kind = setback }
   }
 
   @go_through(:recovered(took), edit adviser)

@@ -30,6 +30,12 @@ test "an interrupted recovery costs what the worst of its interruptions would" {
   expect follow_advice(two_ceilings, before + [loss], 1m) == WorstLoss { machine_loss: 27m }
 }
 
+test "no ceiling limits what a total loss costs" {
+  setbacks: List<Interruption> = [:total_loss, :machine_loss, :crash]
+  steps = List.filled(599, quiet) + [Step { ..quiet, trouble: :while_working(:crash), setbacks }]
+  expect follow_advice(two_ceilings, steps, 1m) == WorstLoss { total_loss: 10h }
+}
+
 test "a store that's down can add one step to a crash's cost" {
   (settings, down) =
     each<(Settings, Level)>((Settings { ceiling: 10m, guesses }, :durable), (two_ceilings, :local))
@@ -71,6 +77,7 @@ test "a job restarts from the save that holds its useful work" {
     (5, :crash, :durable_save, 10m),
     (8, :crash, :local_save, 13m),
     (8, :machine_loss, :durable_save, 10m),
+    (8, :total_loss, :beginning, 0s),
   )
 
   (job, ledger) = restart_after(settings, story[..told], interruption)

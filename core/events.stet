@@ -1,10 +1,11 @@
 // What a job can report about itself.
 
-// A local save is cheap, and is lost with its machine. A durable one survives every interruption.
+// A local save is cheap, and is lost with its machine. A durable one outlives the machine.
 pub type Level = local | durable
 
-// Local saves survive a crash, and don't survive a machine loss.
-pub type Interruption = crash | machine_loss
+// Every save survives a crash, only durable ones survive a machine loss, and none survives a total
+// loss.
+pub type Interruption = crash | machine_loss | total_loss
 
 // Each Duration is the time since the previous event, so the events of a job cover all of its time.
 pub type Event =

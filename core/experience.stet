@@ -132,12 +132,17 @@ fn Experience.count_durable_save(edit self, took: Duration) {
 }
 
 // An interruption during recovery counts only if it's worse than the one being recovered from.
-// Otherwise it destroys nothing, and just makes that recovery longer.
+// Otherwise it just makes that recovery longer.
 fn Experience.count_interruption(edit self, kind: Interruption, recovering_from: Interruption?) {
   match kind {
     :crash => if recovering_from is none { @crashes.close() }
-    :machine_loss => if recovering_from != :machine_loss { @count_machine_loss() }
+    :machine_loss | :total_loss => if not is_machine_loss(recovering_from) { @count_machine_loss() }
   }
+}
+
+// A total loss has no rate of its own, and is learned from just as a machine loss is.
+fn is_machine_loss(interruption: Interruption?) -> Bool {
+  interruption is some(:machine_loss | :total_loss)
 }
 
 fn Experience.count_machine_loss(edit self) {
@@ -146,7 +151,7 @@ fn Experience.count_machine_loss(edit self) {
 }
 
 fn Experience.count_recovery(edit self, took: Duration, before: Ledger) {
-  if before.recovering_from == :machine_loss {
+  if is_machine_loss(before.recovering_from) {
     @machine_recoveries.add(took)
   } else if before.restart_point() == :local_save {
     @local_recoveries.add(took)

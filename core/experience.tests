@@ -92,3 +92,23 @@ test "more trouble during a recovery makes it longer, and counts only if it's wo
   expect estimates.between_crashes == 30m and estimates.between_machine_losses == 30m
   expect estimates.machine_recovery == 7m
 }
+
+test "a total loss teaches just what a machine loss would" (story: List<Event>) {
+  var experience = Experience.new(), ledger = Ledger.new()
+  var other_experience = Experience.new(), other_ledger = Ledger.new()
+  for event in story {
+    if ledger.refusal(event) is not none { continue }
+    experience.learn(event, ledger)
+    ledger.record(event)
+
+    other_event: Event = if event == :interrupted(:total_loss) {
+      :interrupted(:machine_loss)
+    } else {
+      event
+    }
+
+    other_experience.learn(other_event, other_ledger)
+    other_ledger.record(other_event)
+    expect experience == other_experience
+  }
+}

@@ -40,6 +40,7 @@ pub type Ledger {
   claim 0s <= @tried_durably <= @unsaved + @saved_locally
   claim if @recovering_from is not none { @unsaved == 0s }
   claim if @recovering_from is some(:machine_loss) { @saved_locally == 0s }
+  claim if @recovering_from is some(:total_loss) { @saved_locally == 0s and @saved_durably == 0s }
 
 pub Ledger is Bytes
 
@@ -58,6 +59,7 @@ pub fn Ledger.at_risk(self, interruption: Interruption) -> Duration {
   match interruption {
     :crash => @unsaved
     :machine_loss => @unsaved + @saved_locally
+    :total_loss => @useful()
   }
 }
 
@@ -94,7 +96,12 @@ pub fn Ledger.record(edit self, event: Event) fails Refusal {
     }
     :interrupted(:machine_loss) => {
       @lost += replace(edit @unsaved, 0s) + replace(edit @saved_locally, 0s)
-      @recovering_from = :machine_loss
+      if @recovering_from != :total_loss { @recovering_from = :machine_loss }
+    }
+    :interrupted(:total_loss) => {
+      @lost += replace(edit @unsaved, 0s) + replace(edit @saved_locally, 0s)
+      @lost += replace(edit @saved_durably, 0s)
+      @recovering_from = :total_loss
     }
     :recovered(took) => {
       @recovery += took

@@ -51,6 +51,15 @@ test "a machine loss during recovery takes what the crash left" {
   expect ledger.recovering_from == :machine_loss
 }
 
+test "a total loss takes everything, and nothing later in its recovery brings any back" {
+  expect ledger_of(three_layers).at_risk(:total_loss) == 87m
+
+  trouble = each<List<Event>>([], [:interrupted(each(Interruption.all))])
+  ledger = ledger_of(three_layers + trouble + [:interrupted(:total_loss)] + trouble)
+  expect ledger.useful() == 0s and ledger.lost == 87m
+  expect ledger.restart_point() == :beginning and ledger.recovering_from == :total_loss
+}
+
 test "a report that can't be true is refused" {
   expect ledger_of([:worked(-1us)]) fails :negative_time
   expect ledger_of([:recovered(1s)]) fails :not_interrupted
@@ -63,6 +72,8 @@ test "a report that can't be true is refused" {
 
 // The model keeps no totals. It judges each piece of work by reading what happened after it.
 fn is_destroyed(later: [Event]) -> Bool {
+  if later.has(:interrupted(:total_loss)) { return true }
+
   var has_local_save = false
   for event in later {
     match event {

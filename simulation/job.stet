@@ -104,6 +104,7 @@ fn Job.recover(edit self, interruption: Interruption, world: Estimates) {
       @until_machine_loss = @next_gap(world.between_machine_losses)
       @saved_progress = @durable_progress
     }
+    :total_loss => panic("a world has no rate for it")
   }
 
   @progress = @saved_progress
