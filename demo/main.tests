@@ -59,6 +59,34 @@ test "a power cut doesn't pass an old local save off as the newest" {
   expect count.work() == adviser.ledger.useful()
 }
 
+test "with its durable save gone, the job starts from the beginning and keeps its totals" {
+  var (adviser, count) = start(here)
+  work_and_follow(:save(:durable), edit adviser, edit count)
+  work_and_follow(:keep_working, edit adviser, edit count)
+
+  file = here.save_file(:durable, 1s)
+  if each(false, true) { io.remove(file) } else { io.save(file, "") }
+  if each(false, true) { io.remove_tree(here.local) }
+
+  // The second start shows that the journal has learned of the loss.
+  for _ in 0..2 {
+    (adviser, count) = start(here)
+    expect count == Count {} and adviser.ledger.useful() == 0s and adviser.ledger.lost == 2s
+  }
+}
+
+test "a durable save that can't be read just now stops the job, and isn't given up" {
+  var (adviser, count) = start(here)
+  work_and_follow(:save(:durable), edit adviser, edit count)
+
+  Disk.denied = [here.save_file(:durable, 1s).text()]
+  expect start(here) fails io.Error { reason: :denied, .. }
+  Disk.denied = []
+
+  (adviser, count) = start(here)
+  expect count.work() == 1s and adviser.ledger.lost == 0s
+}
+
 test "old saves are removed, and nothing else is" {
   var (adviser, count) = start(here)
   io.save("local/local-count-notes", "mine")

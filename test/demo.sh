@@ -1,5 +1,5 @@
 #!/bin/sh
-# Kills the demo several times, damaging or removing its local saves, and checks that it still finishes.
+# Kills the demo several times, damaging or removing its saves, and checks that it still finishes.
 set -e
 work=$(mktemp -d)
 trap 'rm -rf "$work"' EXIT
@@ -32,3 +32,13 @@ rm -r local
 ./demo local durable > out 2> log
 grep -q "after a machine_loss, resuming from the durable_save" log
 grep -qx "1270607 primes below 20000000" out
+
+# That run finished, so this one starts afresh. Its durable save is then lost too.
+rm -r local durable
+kill_after_save durable
+rm -r local
+for save in durable/durable-count-*; do : > "$save"; done
+./demo local durable > out 2> log
+grep -q "starting from the beginning" log
+grep -qx "1270607 primes below 20000000" out
+grep -q "^lost .*[1-9]" out
