@@ -132,3 +132,48 @@ test "whenever the job stops, it resumes with exactly the ledger's useful work" 
     if mishap is :disk_error(_) { expect count.work() >= before.useful() - before.unsaved }
   }
 }
+
+// What a job finds has become of a store's saves, when it's run again.
+type Fate = intact | removed | emptied | cut_short
+
+fn Fate.befall(self, level: Level) {
+  for name in io.list_names(here.store(level)) {
+    if not name.starts_with("{level}-count-") { continue }
+    file: Path = "{here.store(level)}/{name}"
+    match self {
+      :intact => {}
+      :removed => io.remove(file)
+      :emptied => io.save(file, "")
+      :cut_short => {
+        whole = io.read(file)
+        io.save(file, whole.first_items(whole.size / 2))
+      }
+    }
+  }
+}
+
+test "whatever becomes of its saves, the job resumes from the best one that's left" (
+  runs: List<(List<Advice>, Fate, Fate)>,
+) {
+  var (adviser, count) = start(here)
+
+  // The work that each store can still give back, and all that has been done.
+  var local = 0s, durable = 0s, worked = 0s
+  for (advices, local_fate, durable_fate) in runs {
+    for advice in advices + [:keep_working] {
+      work_and_follow(advice, edit adviser, edit count)
+      worked += 1s
+      if advice == :save(:local) { local = count.work() }
+      if advice == :save(:durable) { (local, durable) = (0s, count.work()) }
+    }
+
+    local_fate.befall(:local)
+    durable_fate.befall(:durable)
+    if local_fate != :intact { local = 0s }
+    if durable_fate != :intact { durable = 0s }
+
+    (adviser, count) = start(here)
+    expect count.work() == max(local, durable)
+    expect adviser.ledger.useful() == count.work() and adviser.ledger.lost == worked - count.work()
+  }
+}
