@@ -32,7 +32,7 @@ fn main() {
 ```
 
 Three programs use the package:
-- demo/main.stet is a real job to start from, with a clock and files. Build it with `stet build demo/main.stet -o tmp/demo`, run `tmp/demo tmp/local tmp/durable`, kill it, and run it again.
+- demo/main.stet is a real job to start from, with a clock and files. Build it with `stet build demo/main.stet -o tmp/demo`, run `tmp/demo tmp/local tmp/durable`, kill it, and run it again. If the durable save that it needs is missing or can't be decoded, it reports a total loss and starts from the beginning.
 - simulation/main.stet compares the advice with fixed schedules on four kinds of machine. Build it with `stet build simulation/main.stet -o tmp/simulation`, and run `tmp/simulation`.
 - simulation/contest.stet searches for the best fixed schedules, and prints the table under "How good the advice is". Run it with `test/contest.sh`.
 

@@ -1,5 +1,6 @@
 // A real job that uses the package. It counts primes the slow way, and can be killed and run again.
-// To act out a machine loss, remove the local folder first.
+// To act out a machine loss, remove the local folder first. For a total loss, empty the durable
+// save's file too.
 import bytes { Bytes }
 import checkpoint { Advice, Adviser, Estimates, Interruption, Ledger, Level, Settings }
 import io
@@ -63,6 +64,13 @@ fn load<T: Bytes<bytes.Anywhere> + Owned>(file: Path) -> T {
   bytes.try_decode<T>(io.read(file)) else fail Unreadable { file: "{file}" }
 }
 
+// This is none if the save is missing or can't be decoded. Any other error is passed on, since the
+// save may be fine.
+fn read_save(file: Path) -> Count? {
+  saved = io.read(file) catch io.Error { reason: :missing, .. } { return none }
+  bytes.try_decode<Count>(saved)
+}
+
 fn write_journal(folders: Folders, adviser: Adviser) {
   journal = Journal { snapshot: adviser.snapshot(), written: Clock.now() }
   io.save(folders.journal(), bytes.encode(journal))
@@ -72,13 +80,16 @@ fn write_journal(folders: Folders, adviser: Adviser) {
 fn what_happened(folders: Folders, ledger: Ledger) -> Interruption {
   if not io.exists(folders.local) { return :machine_loss }
   if ledger.restart_point() != :local_save { return :crash }
-  saved = io.read(
-    folders.save_file(:local, ledger.useful() - ledger.unsaved)
-  ) catch io.Error { reason: :missing, .. } {
-    return :machine_loss
-  }
+  saved = read_save(folders.save_file(:local, ledger.useful() - ledger.unsaved))
+  if saved is none { :machine_loss } else { :crash }
+}
 
-  if bytes.try_decode<Count>(saved) is none { :machine_loss } else { :crash }
+fn load_durable_save(folders: Folders, edit adviser: Adviser) -> Count {
+  if read_save(folders.save_file(:durable, adviser.ledger.useful())) is some(count) { return count }
+
+  adviser.report(:interrupted(:total_loss))
+  Log.line("the durable save is missing or damaged, so the job is starting from the beginning")
+  Count {}
 }
 
 fn resume(folders: Folders) -> (Adviser, Count) {
@@ -87,19 +98,18 @@ fn resume(folders: Folders) -> (Adviser, Count) {
   interruption = what_happened(folders, adviser.ledger)
   adviser.report(:interrupted(interruption))
 
-  restart_point = adviser.ledger.restart_point()
-  work = adviser.ledger.useful()
-  count = match restart_point {
-    :local_save => load<Count>(folders.save_file(:local, work))
-    :durable_save => load<Count>(folders.save_file(:durable, work))
+  count = match adviser.ledger.restart_point() {
+    :local_save => load<Count>(folders.save_file(:local, adviser.ledger.useful()))
+    :durable_save => load_durable_save(folders, edit adviser)
     :beginning => Count {}
   }
 
   // Only the wall clock can time this, and it may have been set back.
   adviser.report(:recovered(max(Clock.now() - journal.written, 0s)))
 
-  // Until this is written, the journal may count on a local save that has been lost.
+  // Until this is written, the journal may count on a save that has been lost.
   write_journal(folders, adviser)
+  restart_point = adviser.ledger.restart_point()
   Log.line("after a {interruption}, resuming from the {restart_point} at {count.next}")
   (adviser, count)
 }
