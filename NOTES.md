@@ -42,8 +42,8 @@ None.
   decoded. Any other error in reading stops it, since the save may be fine.
 - **The rule against stalls.** A run is the time spent working and saving between two machine
   losses, and it's barren if no durable save finished in it. The fourth barren run since the last
-  durable save gives each run a deadline for its first one, at three quarters of that run's length.
-  Each further barren run takes a quarter off, or off its own length if that's less.
+  durable save, and each one after it, sets a deadline for the first durable save of every later
+  run. That's three quarters of the barren run's length, or of the deadline so far if it's less.
   - A run under three quarters as long as one of the ten before it doesn't count.
   - The first safe point from the deadline on gets a durable save, if there's work to protect. A run
     gets one such try. If it fails or a crash cuts it short, the plan takes over.
