@@ -91,8 +91,8 @@ These are simulated, with a 5s local save, a 3m durable one, a 24h ceiling and t
 - **A time limit that a durable save or a step takes much of.** The planned save starts too late to finish, so the first few runs keep nothing. The next section says what happens then.
 - **A job that meets few interruptions of one kind.** The default guesses are a crash every hour and a machine loss every day, and quiet time relaxes them only slowly. If you know that your machine is reliable, say so in `Settings.guesses`.
 
-### When the machine keeps going before a save is done
-After four machine losses in a row with no durable save finished, the first durable save of each run is advised sooner, by a quarter at each further loss, until work is kept. It then stays that early, unless two runs show that there's room to spare. This needs no setting, and is in the snapshot. NOTES.md has the exact rule.
+### The rule against stalls
+A run lasts from one machine loss to the next. After four in a row with no durable save finished, the first durable save of each run is advised sooner, by a quarter for each further such run, until work is kept. It then stays that early, unless two runs show that there's room to spare. This needs no setting, and is in the snapshot. NOTES.md has the exact rule.
 
 | Useful time, with the machine lost after every hour, in ten days | Runs that keep nothing | Share |
 |-|-:|-:|
