@@ -1,33 +1,39 @@
 # Notes
 
 ## Open questions
-None.
+- Should I ever be told to stop during a recovery? The ticket's three conditions can all hold after
+  an ordinary crash, before I've recovered from it, so today I am. The crash still counts toward its
+  rate, but a machine loss that follows in that recovery is then a planned stop, and doesn't.
 
 ## Rules that must always hold
 1. Useful work, lost work, saving and recovery add up exactly to the elapsed time.
 2. A save that didn't finish protects nothing.
 3. When my unsaved work reaches my ceiling, the next safe point gets a save, however reliable things
-   have seemed.
+   have seemed, and whatever notice I've given.
 4. An interruption of any kind costs me exactly the work that no surviving save holds.
-5. I'm never told to make a save that would protect nothing new.
-6. A report that's refused changes nothing, and one that makes sense is never refused.
+5. I'm never told to make a save that would protect nothing new, notice or no notice.
+6. A report or a notice that's refused changes nothing, and one that makes sense is never refused.
 7. If interruptions come at random, and I run long enough to meet a couple of hundred, five or more
    of them machine losses, following the advice wastes on average up to about a tenth more time than
    the best fixed schedule would have. The rule stops there. With a 5s local save, a 3m durable one,
    a 24h ceiling and the default guesses:
    - A machine that crashes every 3 hours and is never lost wastes 4.3% in 25 days, where a fixed
      schedule wastes 3.5%.
-   - A machine that's taken away after exactly 4 hours of running wastes about 18%, where a fixed
-     schedule wastes 8% or less.
+   - A machine that's taken away after exactly 4 hours of running wastes about 18% if I give no
+     notice, where a fixed schedule wastes 8% or less.
    - A two-day job on a very reliable machine wastes 3.0%, where a fixed schedule wastes 0.2%.
 8. I'm sent back to a save that finished and survived, and it holds exactly the work that's still
    called useful.
-9. A snapshot brings back my totals, my work at risk and all that had been learned, unchanged.
-   One that an earlier build wrote still reads back.
+9. A snapshot brings back my totals, my work at risk, my notice and all that had been learned,
+   unchanged. One that an earlier build wrote still reads back.
 10. If I follow the advice, a crash or a machine loss costs me less than its ceiling and one step,
     even if it kills the adviser too, as long as I can write its snapshots. While one store is down,
     a crash costs less than the ceiling and two steps. Nothing limits the cost of a total loss, of a
     machine loss while the durable store is down, or of a crash while both are.
+11. If I follow the advice and stop when told, an announced end costs me no work. That's provided the
+    notice left time for a step and the save, no step outlasts my margin, no save fails or outlasts
+    its estimate, and nothing else interrupts me.
+12. A notice changes no total. It changes no advice but the last save's, however often I renew it.
 
 ## Other rules that a user would notice
 - By default only a durable save meets the ceiling, even where that stalls a job whose durable saves
@@ -50,25 +56,45 @@ None.
   - The deadline stays once work is kept, and is in the snapshot. It rises only when a run with a
     durable save, and one of the ten before it, both had more room: to two fifths of what the
     shorter of the two leaves after a save. It never puts off a save that the plan would advise.
+- **A notice** gives the time left and a margin. It takes no time, replaces any earlier one, and can
+  be withdrawn at any time. It's refused during a recovery, or if either time is negative.
+  - Every reported time counts it down, recovery included. It stands with 0s left, and lapses below.
+  - It outlives an ordinary crash. A machine loss, a total loss or a planned stop ends it.
+- **The last save.** The end is near while the time left is less than the margin plus the estimate of
+  a durable save. Any work with no durable save then gets one, even if it seems too long to fit or
+  one has just failed.
+  - A durable save also takes the place of a local one after which the end would be near, or past.
+  - The one exception to both is when unsaved work is at `ceiling` and the latest save was a durable
+    one that failed. The advice is then to save locally.
+- **Stopping.** I'm told to stop just when the end is near, all my useful work is saved durably, and
+  some save has finished since I last started or recovered. A restore isn't a start, but a snapshot
+  from a build without notices is taken to know of no such save.
+  - An interruption of any kind while I'm told to stop is a planned stop. The rates and the rule
+    against stalls ignore it, and further interruptions in its recovery. The ledger books them all,
+    and the recovery is measured as usual.
+- The demo's time limit counts from the start of its process, and is for that run alone. If the demo
+  overruns it, it still saves and stops as soon as it can.
 - Useful work is all work that hasn't been lost, saved or not, so an interruption can lower it.
 - Each estimate is the mean of the last 10 measurements. The first measurement replaces the guess.
 - Interruption rates count only time spent working or saving. Time since the last interruption
   lengthens the estimate, so the plan relaxes in a quiet spell.
-- An interruption during recovery counts toward a rate only if it's a machine loss after a crash.
+- An interruption during recovery counts toward a rate only if it's a machine loss after a crash,
+  and neither is a planned stop.
 - An unfinished save isn't a measurement, but its kind is taken to cost at least that long until one
   finishes.
 - A restart from the beginning after a crash is learned as a recovery from a durable save.
 - The plan never takes recovery from a local save to be slower than from a durable one.
 - Local save times are forgotten after 20 durable saves in a row, so that they get measured again.
-- The plan changes at every report but `:worked`, and on `restore`.
+- The plan changes at every report but `:worked`, and on `restore`. A notice leaves it alone.
 - Below the ceilings, a failed save is followed by another after an interval of work, or sooner if
-  the other store is overdue or the run reaches its deadline. At a ceiling, every safe point gets a
-  save until one that meets it finishes.
+  the other store is overdue, the run reaches its deadline or the end is near. At a ceiling, every
+  safe point gets a save until one that meets it finishes.
 - A job's own saves, finished or not, restart the interval but can't crowd out the other store. A
   durable save is overdue half an interval after its planned time. After a failed durable save, a
   local one is overdue at two intervals of unsaved work.
-- After a durable save fails, the next is local if there's unsaved work, even at the durable ceiling.
-  While local saves fail, durable ones come at the pace that would be best with no local saves.
+- After a durable save fails, the next is local if there's unsaved work, even at the durable ceiling,
+  unless it's the last save. While local saves fail, durable ones come at the pace that would be best
+  with no local saves.
 - A ceiling has to be more than 0s, and a guess can't be negative. A `durable_ceiling` below
   `ceiling` is allowed, and is then the one that's reached.
 - A snapshot holds no settings. `restore` uses the ones that it's given.
