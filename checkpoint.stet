@@ -12,6 +12,7 @@ import crc
 import ./core/events
 import ./core/experience { Experience }
 import ./core/ledger
+import ./core/notice { Countdown, Notice }
 import ./core/planner { best_plan }
 
 pub type Event = events.Event
@@ -54,6 +55,7 @@ pub type Adviser {
   pub readonly plan: Plan,
   guesses: Estimates,
   experience: Experience,
+  countdown: Countdown,
 }
   claim @ceiling > 0s and @durable_ceiling > 0s
   claim @plan.fallback_interval <= @ceiling
@@ -67,6 +69,7 @@ pub fn Adviser.new(settings: Settings) -> Adviser fails BadSettings {
   claim if succeeds {
     result.ledger.elapsed == 0s
       and result.ledger.recovering_from is none
+      and result.time_left() is none
       and result.ceiling == settings.ceiling
       and result.durable_ceiling == (settings.durable_ceiling else settings.ceiling)
   }
@@ -83,6 +86,7 @@ pub fn Adviser.new(settings: Settings) -> Adviser fails BadSettings {
     plan: best_plan(settings.guesses, ceiling, durable_ceiling),
     guesses: settings.guesses,
     experience: Experience.new(),
+    countdown: Countdown {},
   }
 }
 
@@ -95,6 +99,7 @@ pub fn Adviser.report(edit self, event: Event) fails Refusal {
   before = @ledger
   @ledger.record(event)
   @experience.learn(event, before)
+  @countdown.record(event)
 
   // Work may be reported millions of times, and only shows that things are calmer than was thought.
   // That can wait for the next save.
@@ -105,6 +110,30 @@ fn Adviser.replan(edit self) { @plan = best_plan(@estimates(), @ceiling, @durabl
 
 // What the adviser has learned so far.
 pub fn Adviser.estimates(self) -> Estimates { @experience.estimates(@guesses) }
+
+pub type BadNotice = negative_time | still_recovering
+
+pub BadNotice is Shown {
+  fn text(self) -> Text {
+    match self {
+      :negative_time => "a notice's time left and margin can't be negative"
+      :still_recovering => "the job can't give notice until its recovery has been reported"
+    }
+  }
+}
+
+// Says that the machine will go in `time_left`, counted from the latest report, and replaces any
+// earlier notice. The margin is the job's longest step, plus any slack for a slow save.
+pub fn Adviser.give_notice(edit self, time_left: Duration, margin: Duration) fails BadNotice {
+  if time_left < 0s or margin < 0s { fail :negative_time }
+  if @ledger.recovering_from is not none { fail :still_recovering }
+  @countdown.notice = Notice { time_left, margin }
+}
+
+pub fn Adviser.withdraw_notice(edit self) { @countdown.notice = none }
+
+// This is none if no notice stands.
+pub fn Adviser.time_left(self) -> Duration? { @countdown.notice?.time_left }
 
 // Says what to do at this safe point. Asking changes nothing, and the job may save when it likes.
 pub fn Adviser.advise(self) -> Advice {
@@ -169,7 +198,7 @@ fn Adviser.next_level(self) -> Level {
 }
 
 // Settings are left out, so that a job that's restarted with a lower ceiling gets that ceiling.
-data History { ledger: Ledger, experience: Experience }
+data History { ledger: Ledger, experience: Experience, countdown: Countdown = Countdown {} }
 
 History is Bytes { is_saved = true }
 
@@ -181,15 +210,18 @@ pub DamagedSnapshot is Shown {
 
 // Returns all that the adviser has been told, in under a kilobyte, so that it can outlive its job.
 pub fn Adviser.snapshot(self) -> List<u8> {
-  // With any good settings, it's accepted, and brings back the ledger and all that was learned.
+  // With any good settings, it's accepted, and brings back all but the settings and the plan.
   claim every settings: Settings {
     if Adviser.new(settings) returns _ {
       restored = Adviser.restore(settings, result)
-      restored.ledger == @ledger and restored.experience == @experience
+      restored.ledger == @ledger
+        and restored.experience == @experience
+        and restored.countdown == @countdown
     }
   }
 
-  var out = bytes.encode(History { ledger: @ledger, experience: @experience })
+  var out =
+    bytes.encode(History { ledger: @ledger, experience: @experience, countdown: @countdown })
   out.put_le32(crc.crc32(0, out))
   out
 }
@@ -212,6 +244,7 @@ pub fn Adviser.restore(settings: Settings, snapshot: [u8]) -> Adviser
   history = read_history(snapshot) else fail DamagedSnapshot {}
   adviser.ledger = history.ledger
   adviser.experience = history.experience
+  adviser.countdown = history.countdown
   adviser.replan()
   adviser
 }

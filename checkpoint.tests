@@ -354,6 +354,7 @@ test "a snapshot stays under a kilobyte, however much has happened" {
     for event in round { adviser.report(event) }
   }
 
+  adviser.give_notice(age, age)
   expect adviser.snapshot().size < 1000
 }
 
