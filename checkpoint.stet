@@ -153,6 +153,28 @@ pub fn Adviser.advise(self) -> Advice {
   claim if result == :save(:local) { @ledger.unsaved > 0s }
   claim if result == :save(:durable) { not_durable > 0s }
 
+  advice = @advice_without_notice()
+  if @is_last_save_due(advice) { :save(:durable) } else { advice }
+}
+
+fn Adviser.is_last_save_due(self, instead_of: Advice) -> Bool {
+  if @countdown.notice is none or @ledger.at_risk(:machine_loss) == 0s { return false }
+
+  // The durable store may be down, and then only a local save can meet the ceiling.
+  if @ledger.unsaved >= @ceiling and @ledger.failed_save == :durable { return false }
+
+  @is_end_near()
+    or (instead_of == :save(:local)
+      and @is_end_near(after: @experience.save_time(:local, @guesses)))
+}
+
+// Whether one more step could leave too little time for a durable save.
+fn Adviser.is_end_near(self, after: Duration = 0s) -> Bool {
+  notice = @countdown.notice else return false
+  notice.time_left - notice.margin - after < @experience.save_time(:durable, @guesses)
+}
+
+fn Adviser.advice_without_notice(self) -> Advice {
   is_time_to_save = @is_at_a_ceiling()
     or @ledger.untried >= @plan.interval
     or @is_a_store_overdue()

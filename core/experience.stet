@@ -1,6 +1,6 @@
 // Learns how long saves and recoveries take, and how often each kind of interruption comes.
 import bytes { Bytes }
-import ./events { Event, Interruption }
+import ./events { Event, Interruption, Level }
 import ./ledger { Ledger }
 import ./stall { Stall }
 
@@ -163,10 +163,17 @@ fn Experience.count_recovery(edit self, took: Duration, before: Ledger) {
 // Whether earlier runs have shown that this one's first durable save can wait no longer.
 pub fn Experience.is_past_deadline(self) -> Bool { @stall.is_save_due(@machine_losses.open) }
 
+pub fn Experience.save_time(self, level: Level, guesses: Estimates) -> Duration {
+  match level {
+    :local => @local_saves.mean(guesses.local_save)
+    :durable => @durable_saves.mean(guesses.durable_save)
+  }
+}
+
 pub fn Experience.estimates(self, guesses: Estimates) -> Estimates {
   Estimates {
-    local_save: @local_saves.mean(guesses.local_save),
-    durable_save: @durable_saves.mean(guesses.durable_save),
+    local_save: @save_time(:local, guesses),
+    durable_save: @save_time(:durable, guesses),
     between_crashes: @crashes.mean(guesses.between_crashes),
     between_machine_losses: @machine_losses.mean(guesses.between_machine_losses),
     local_recovery: @local_recoveries.mean(guesses.local_recovery),

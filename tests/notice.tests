@@ -67,3 +67,79 @@ test "a notice is in the snapshot" {
   snapshot = after_notice(60m, [:worked(20m)]).snapshot()
   expect Adviser.restore(usual, snapshot).time_left() == 40m
 }
+
+test "the last save is due once less is left than the margin and a durable save" {
+  expect after_notice(60m, [:worked(55m)]).advise() == :keep_working
+  expect after_notice(60m, [:worked(55m + 1us)]).advise() == :save(:durable)
+  expect after_notice(60m, [:worked(60m)]).advise() == :save(:durable)
+  expect after_notice(60m, [:worked(60m + 1us)]).advise() == :keep_working
+}
+
+test "the last save goes by the measured time of a durable save" {
+  expect after_notice(60m, [:saved(:durable, 10m), :worked(38m)]).advise() == :keep_working
+  expect after_notice(60m, [:saved(:durable, 10m), :worked(39m)]).advise() == :save(:durable)
+}
+
+test "after a crash the last save is still due, and it's tried again if it fails" {
+  var adviser =
+    after_notice(60m, [:worked(30m), :saved(:local, 5s), :worked(10m), :interrupted(:crash)])
+
+  expect adviser.give_notice(60m, margin) fails :still_recovering
+  adviser.report(:recovered(16m))
+  expect adviser.time_left() == 3m + 55s and adviser.advise() == :save(:durable)
+  expect adviser.estimates().between_crashes == 40m + 5s
+
+  adviser.report(:save_unfinished(:durable, 10s))
+  adviser.report(:worked(1m))
+  expect adviser.time_left() == 2m + 45s and adviser.advise() == :save(:durable)
+  adviser.report(:worked(3m))
+  expect adviser.time_left() is none
+}
+
+const low_ceiling = Settings { ceiling: 10m, durable_ceiling: 24h, guesses }
+
+test "a local save that would bring the end near gives way to the last save" {
+  expect after_notice(15m + 5s, [:worked(10m)], low_ceiling).advise() == :save(:local)
+  expect after_notice(15m + 4s, [:worked(10m)], low_ceiling).advise() == :save(:durable)
+  expect after_notice(14m + 4s, [:worked(9m)], low_ceiling).advise() == :keep_working
+}
+
+test "so does a local save that would outlast the notice" {
+  // Local saves are too slow to be planned, but one gets its turn when a durable save fails.
+  settings = Settings { ceiling: 24h, guesses: Estimates { local_save: 1h, durable_save: 3m } }
+  var adviser = Adviser.new(settings)
+  adviser.report(:save_unfinished(:durable, 1s))
+  adviser.report(:worked(2h))
+  expect adviser.advise() == :save(:local)
+  adviser.give_notice(30m, margin)
+  expect adviser.advise() == :save(:durable)
+}
+
+test "at the ceiling, a local save gets its turn after a failed durable one, however near the end" {
+  story: List<Event> = [:worked(10m), :save_unfinished(:durable, 1s)]
+  var adviser = after_notice(each(11m, 15m + 5s), story, low_ceiling)
+  expect adviser.advise() == :save(:local)
+  adviser.report(:saved(:local, 5s))
+  expect adviser.advise() == :save(:durable)
+}
+
+test "the durable ceiling alone doesn't give a local save that turn" {
+  story: List<Event> = [
+    :worked(9m),
+    :saved(:local, 5s),
+    :worked(1m),
+    :save_unfinished(:durable, 1s),
+  ]
+
+  settings = Settings { ceiling: 10m, guesses }
+  expect after_notice(1h, story, settings).advise() == :save(:local)
+  expect after_notice(11m, story, settings).advise() == :save(:durable)
+}
+
+test "the longest times that can be given don't confuse the last save" {
+  forever = (1 << 60) * 1us
+  var adviser = after_notice(forever, [:worked(1m)])
+  expect adviser.advise() == :keep_working
+  adviser.give_notice(each(0s, forever), forever)
+  expect adviser.advise() == :save(:durable)
+}
