@@ -97,9 +97,10 @@ pub fn Adviser.report(edit self, event: Event) fails Refusal {
   claim @ceiling == old @ceiling and @durable_ceiling == old @durable_ceiling
 
   before = @ledger
+  is_planned_stop = event is :interrupted(_) and @should_stop()
   @ledger.record(event)
-  @experience.learn(event, before)
-  @countdown.record(event)
+  @experience.learn(event, before, is_planned_stop)
+  @countdown.record(event, is_planned_stop)
 
   // Work may be reported millions of times, and only shows that things are calmer than was thought.
   // That can wait for the next save.
@@ -134,6 +135,13 @@ pub fn Adviser.withdraw_notice(edit self) { @countdown.notice = none }
 
 // This is none if no notice stands.
 pub fn Adviser.time_left(self) -> Duration? { @countdown.notice?.time_left }
+
+// Says whether to stop now, with all work safe, and wait for the announced end. An interruption
+// that comes while this is true is a planned stop, and isn't learned from as a failure.
+pub fn Adviser.should_stop(self) -> Bool {
+  // Without the need for a save, one bad estimate could stop every run before it began.
+  @is_end_near() and @ledger.at_risk(:machine_loss) == 0s and @countdown.has_saved
+}
 
 // Says what to do at this safe point. Asking changes nothing, and the job may save when it likes.
 pub fn Adviser.advise(self) -> Advice {

@@ -307,6 +307,16 @@ test "however a stalled job's early save ends, the plan takes over" {
   expect saves_in(3, edit adviser).is_empty()
 }
 
+test "a planned stop neither ends a run nor moves its deadline" {
+  var adviser = stalled(costly)
+  adviser.report(:worked(1m))
+  adviser.report(:saved(:durable, 20m))
+  adviser.give_notice(1m, 1m)
+  adviser.report(:interrupted(:machine_loss))
+  adviser.report(:recovered(10m))
+  expect saves_in(3, edit adviser).is_empty()
+}
+
 test "a restored adviser knows all that the first one did" (story: List<Event>) {
   var adviser = Adviser.new(costly)
   for event in story {
@@ -390,7 +400,9 @@ test "a snapshot that an earlier build wrote still reads back" {
   expect restored.ledger.tried_durably == 0s
   restored.report(:save_unfinished(:durable, 1s))
   adviser.report(:save_unfinished(:durable, 1s))
-  expect restored == adviser
+
+  // Nor did it keep whether a save had finished since the last recovery.
+  expect restored == Adviser { ..adviser, countdown: Countdown { has_saved: false } }
 }
 
 // The last build with no rule against stalls wrote this one, partway through a recovery.

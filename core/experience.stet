@@ -94,6 +94,8 @@ pub type Experience {
   machine_recoveries: Recent = Recent {},
   recovery_so_far: Duration = 0s,
   stall: Stall = Stall.new(),
+  // From a planned stop until the job has recovered, no interruption counts as a failure.
+  is_in_planned_stop: Bool = false,
 }
 
 pub Experience is Bytes
@@ -101,7 +103,10 @@ pub Experience is Bytes
 pub fn Experience.new() -> Experience { Experience {} }
 
 // `before` is the ledger as it stood when the event was reported.
-pub fn Experience.learn(edit self, event: Event, before: Ledger) {
+pub fn Experience.learn(edit self, event: Event, before: Ledger, is_planned_stop: Bool = false) {
+  if is_planned_stop { @is_in_planned_stop = true }
+  if event is :recovered(_) { @is_in_planned_stop = false }
+
   if before.recovering_from is none {
     @crashes.open += event.duration()
     @machine_losses.open += event.duration()
@@ -118,6 +123,7 @@ pub fn Experience.learn(edit self, event: Event, before: Ledger) {
       @durable_saves.add_unfinished(took)
       @stall.count_unfinished_durable_save(@machine_losses.open)
     }
+    :interrupted(_) if @is_in_planned_stop => {}
     :interrupted(kind) => @count_interruption(kind, before.recovering_from)
     :recovery_unfinished(took) => @recovery_so_far += took
     :recovered(took) => @count_recovery(replace(edit @recovery_so_far, 0s) + took, before)

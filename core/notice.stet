@@ -6,11 +6,19 @@ pub type TimeSpan = Duration where it >= 0s
 // The margin is the job's longest step, plus any slack that it wants for a slow save.
 pub data Notice { time_left: TimeSpan, margin: TimeSpan }
 
-pub data Countdown { notice: Notice? = none }
+pub data Countdown {
+  notice: Notice? = none,
+  // Whether some save has finished since the job last started or recovered. A notice may come
+  // later.
+  has_saved: Bool = false,
+}
 
-pub fn Countdown.record(edit self, event: Event) {
+pub fn Countdown.record(edit self, event: Event, is_planned_stop: Bool) {
+  if event is :saved(_, _) { @has_saved = true }
+  if event is :recovered(_) { @has_saved = false }
+
   notice = @notice else return
   time_left = notice.time_left - event.duration()
-  is_machine_gone = event is :interrupted(:machine_loss | :total_loss)
-  @notice = if time_left < 0s or is_machine_gone { none } else { Notice { ..notice, time_left } }
+  has_ended = is_planned_stop or event is :interrupted(:machine_loss | :total_loss)
+  @notice = if has_ended or time_left < 0s { none } else { Notice { ..notice, time_left } }
 }

@@ -1,5 +1,5 @@
 // What a notice of the end does, in small cases that can be worked out by hand.
-import checkpoint { Adviser, Estimates, Event, Settings }
+import checkpoint { Adviser, Estimates, Event, Interruption, Level, Settings }
 
 const guesses = Estimates {
   local_save: 5s,
@@ -142,4 +142,92 @@ test "the longest times that can be given don't confuse the last save" {
   expect adviser.advise() == :keep_working
   adviser.give_notice(each(0s, forever), forever)
   expect adviser.advise() == :save(:durable)
+}
+
+test "a job that saves and stops when told loses nothing, and its machine seems no less reliable" {
+  var adviser = after_notice(60m, [:worked(55m)])
+  expect adviser.advise() == :keep_working and adviser.time_left() == 5m
+  adviser.report(:worked(1m))
+  expect adviser.advise() == :save(:durable) and not adviser.should_stop()
+  adviser.report(:saved(:durable, 3m))
+  if each(false, true) { adviser = Adviser.restore(usual, adviser.snapshot()) }
+  expect adviser.advise() == :keep_working and adviser.time_left() == 1m and adviser.should_stop()
+
+  adviser.report(:interrupted(:machine_loss))
+  adviser.report(:recovered(10m))
+  ledger = adviser.ledger
+  expect ledger.useful() == 56m and ledger.lost == 0s and ledger.elapsed == 69m
+  expect adviser.time_left() is none
+  expect adviser.estimates().between_machine_losses == 10_000h + 59m
+  expect adviser.estimates().machine_recovery == 10m
+}
+
+test "a job isn't told to stop before its first save, or once the notice is withdrawn" {
+  var adviser = after_notice(2m, [])
+  expect adviser.advise() == :keep_working and not adviser.should_stop()
+  adviser.report(:worked(1m))
+  expect adviser.advise() == :save(:durable)
+  adviser.report(:saved(:durable, 30s))
+  expect adviser.should_stop()
+
+  adviser.withdraw_notice()
+  expect not adviser.should_stop()
+  adviser.report(:interrupted(:machine_loss))
+  expect adviser.estimates().between_machine_losses == 1m + 30s
+}
+
+test "each run needs a save of its own before it's told to stop, even one from before the notice" {
+  var adviser = Adviser.new(usual)
+  story: List<Event> = [:worked(1m), :saved(:durable, 3m), :interrupted(:crash), :recovered(1m)]
+  for event in story { adviser.report(event) }
+  adviser.give_notice(1m, margin)
+  adviser.report(:save_unfinished(:durable, 1s))
+  expect not adviser.should_stop()
+
+  adviser.withdraw_notice()
+  adviser.report(:saved(each(Level.all), 1s))
+  adviser.give_notice(1m, margin)
+  expect adviser.should_stop()
+}
+
+const last_save: List<Event> = [:worked(56m), :saved(:durable, 3m)]
+
+test "no interruption in a planned stop counts toward a rate, but the next one does" {
+  var adviser = after_notice(60m, last_save)
+  adviser.report(:interrupted(each(Interruption.all)))
+  expect adviser.time_left() is none and not adviser.should_stop()
+
+  adviser.report(:recovery_unfinished(1s))
+  adviser = Adviser.restore(usual, adviser.snapshot())
+  adviser.report(:interrupted(each(Interruption.all)))
+  adviser.report(:recovered(1s))
+  expect adviser.estimates().between_crashes == 10_000h + 59m
+  expect adviser.estimates().between_machine_losses == 10_000h + 59m
+
+  adviser.report(:worked(1m))
+  adviser.report(:interrupted(:machine_loss))
+  expect adviser.estimates().between_machine_losses == 60m
+}
+
+test "a total loss in a planned stop still costs all of the work" {
+  stop: List<Event> = [:interrupted(:crash), :interrupted(:total_loss), :recovered(7m)]
+  adviser = after_notice(60m, last_save + stop)
+  expect adviser.ledger.lost == 56m and adviser.estimates().machine_recovery == 7m
+}
+
+test "a warning that's too short to save in doesn't excuse the loss" {
+  story: List<Event> = [:worked(1m), :save_unfinished(:durable, 1m), :interrupted(:machine_loss)]
+  expect after_notice(2m, story).estimates().between_machine_losses == 2m
+}
+
+test "a job whose crash leaves nothing to save is told to stop if its recovery nears the end" {
+  story: List<Event> = [:worked(20m), :saved(:durable, 3m), :worked(7m), :interrupted(:crash)]
+  var adviser = after_notice(60m, story)
+  expect not adviser.should_stop()
+  adviser.report(:recovery_unfinished(28m))
+  expect adviser.should_stop()
+
+  adviser.report(:interrupted(:machine_loss))
+  expect adviser.estimates().between_crashes == 30m
+  expect adviser.estimates().between_machine_losses == 10_000h + 30m
 }
