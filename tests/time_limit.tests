@@ -1,6 +1,6 @@
 // Jobs that follow the advice on a machine that keeps being taken away. Unlike the simulation's,
 // their saves take exactly the stated times.
-import checkpoint { Adviser, Settings }
+import checkpoint { Adviser, Estimates, Settings }
 import random
 
 const settings = Settings { ceiling: 24h }
@@ -11,33 +11,62 @@ data Job {
   durable_save: Duration,
   // Whether each machine loss leaves only the adviser's snapshot.
   is_restored: Bool = false,
+  // How long before each loss the job is warned of it. With a whole run's warning, that's a limit.
+  warning: Duration? = none,
+  margin: Duration = 1m,
   adviser: Adviser = Adviser.new(settings) catch _ { panic("the settings are good") },
 }
 
 // Works and saves for this long, loses the machine, and recovers. Returns the work that was kept.
 fn Job.run(edit self, length: Duration) -> Duration {
   before = @adviser.ledger.useful()
-  @work_and_save(length)
+  idle = @work_and_save(length)
   if @is_restored { @adviser = Adviser.restore(settings, @adviser.snapshot()) }
   @adviser.report(:interrupted(:machine_loss))
-  @adviser.report(:recovered(10m))
+  @adviser.report(:recovered(idle + 10m))
   @adviser.ledger.useful() - before
 }
 
-fn Job.work_and_save(edit self, length: Duration) {
+// Returns the time that the machine had left when the job stopped.
+fn Job.work_and_save(edit self, length: Duration) -> Duration {
   var left = length
-  while @step <= left {
+  @look_for_warning(left)
+  while not @adviser.should_stop() {
+    if @step > left {
+      @adviser.report(:worked(left))
+      return 0s
+    }
+
     left -= @step
     @adviser.report(:worked(@step))
+    @look_for_warning(left)
 
     :save(level) = @adviser.advise() else continue
     took = if level == :local { 5s } else { @durable_save }
-    if took > left { return @adviser.report(:save_unfinished(level, left)) }
+    if took > left {
+      @adviser.report(:save_unfinished(level, left))
+      return 0s
+    }
+
     left -= took
     @adviser.report(:saved(level, took))
   }
 
-  @adviser.report(:worked(left))
+  left
+}
+
+fn Job.look_for_warning(edit self, left: Duration) {
+  if @warning is some(warning) and left <= warning and @adviser.time_left() is none {
+    @adviser.give_notice(left, @margin)
+  }
+}
+
+fn Job.run_with_random_losses(edit self, mean_run: Duration, length: Duration, seed: Int) {
+  var rng = random.new(seed)
+  while @adviser.ledger.elapsed < length {
+    seconds = -mean_run.float_seconds() * (1.0 - rng.float()).ln()
+    _ = @run(Duration.from_float_seconds(seconds) else panic("it's a few days at most"))
+  }
 }
 
 fn Job.percent_useful(self) -> F64 {
@@ -106,14 +135,90 @@ test "a job whose machine goes at random, once an hour, keeps what the plan alon
 
   var total = 0.0
   for seed in 0..4 {
-    var job = Job { step: 1m, durable_save }, rng = random.new(seed)
-    while job.adviser.ledger.elapsed < 40 * day {
-      seconds = -3600.0 * (1.0 - rng.float()).ln()
-      _ = job.run(Duration.from_float_seconds(seconds) else panic("it's a day or two at most"))
-    }
-
+    var job = Job { step: 1m, durable_save }
+    job.run_with_random_losses(1h, 40 * day, seed)
     total += job.percent_useful()
   }
 
   expect (total / 4.0 - by_plan_alone).abs() < 0.5
+}
+
+test "with notice of a 4h limit, 93% of the time is useful and no work is lost" {
+  var job = Job { step: 1m, durable_save: 3m, warning: 4h, is_restored: each(false, true) }
+  while job.adviser.ledger.elapsed < 30 * day { _ = job.run(4h) }
+  expect job.percent_useful() >= 93.0 and job.adviser.ledger.lost == 0s
+}
+
+test "with notice of a 1h limit and a 30m durable save, 40% of the time is useful" {
+  var job = Job { step: 1m, durable_save: 30m, warning: 1h, is_restored: each(false, true) }
+  while job.adviser.ledger.elapsed < 10 * day { _ = job.run(1h) }
+  expect job.percent_useful() >= 40.0
+}
+
+// The machine goes every 2h on average, and a durable save takes 3m.
+fn percent_useful_with(warning: Duration?) -> F64 {
+  var total = 0.0
+  for seed in 0..4 {
+    var job = Job { step: 1m, durable_save: 3m, warning }
+    job.run_with_random_losses(2h, 30 * day, seed)
+    total += job.percent_useful()
+  }
+
+  total / 4.0
+}
+
+test "with warnings of 5m, 86% of the time is useful" {
+  set_time_limit(120s)
+  expect percent_useful_with(5m) >= 86.0
+}
+
+test "warnings that are too short to save in change the share by less than a point" {
+  set_time_limit(120s)
+  expect (percent_useful_with(2m) - percent_useful_with(none)).abs() < 1.0
+}
+
+// Until a durable save has finished, its estimate is too low, and runs may lose work. Where it only
+// just fits, the rule against stalls takes 21 runs to get one through.
+test "with notice of any limit that a step and a save fit in, only the first runs lose work" (
+  minutes: Minutes,
+  step_part: Thousandths,
+  save_part: Thousandths,
+) {
+  limit = minutes * 1m
+  step = limit * step_part / 1000
+  durable_save = (limit - step) * save_part / 1000
+
+  // The margin has no slack, so a local save mustn't outlast its guess.
+  adviser = Adviser.new(Settings { ..settings, guesses: Estimates { local_save: 5s } })
+  var job = Job { step, durable_save, warning: limit, margin: step, adviser }
+  for _ in 0..25 {
+    if job.run(limit) > 0s { break }
+  }
+
+  lost = job.adviser.ledger.lost
+  for _ in 0..10 { expect job.run(limit) >= step }
+  expect job.adviser.ledger.lost == lost
+}
+
+// These are README.md's figures.
+test "a margin that's too small costs far more than one that's too large" {
+  (limit, durable_save, days, margin, percent) = each(
+    (4h, 3m, 30, 0s, 77.0),
+    (4h, 3m, 30, 30s, 88.0),
+    (4h, 3m, 30, 2m, 94.0),
+    (1h, 30m, 10, 0s, 4.0),
+    (1h, 30m, 10, 30s, 7.0),
+    (1h, 30m, 10, 2m, 41.0),
+  )
+
+  var job = Job { step: 1m, durable_save, warning: limit, margin }
+  while job.adviser.ledger.elapsed < days * day { _ = job.run(limit) }
+  expect job.percent_useful().round() == percent
+}
+
+test "a local save that outlasts its guess can cost a run, unless the margin has slack for it" {
+  slack = each(0s, 4s)
+  var job = Job { step: 297s, durable_save: 3s, warning: 10m, margin: 297s + slack }
+  _ = job.run(10m)
+  expect (job.run(10m) > 0s) == (slack > 0s)
 }
