@@ -1,6 +1,6 @@
 // A real job that uses the package. It counts primes the slow way, and can be killed and run again.
 // To act out a machine loss, remove the local folder first. For a total loss, empty the durable
-// save's file too.
+// save's file too. Given a time limit, it saves and stops just before that runs out.
 import bytes { Bytes }
 import checkpoint { Advice, Adviser, Estimates, Interruption, Ledger, Level, Settings }
 import io
@@ -13,6 +13,9 @@ const settings = Settings {
   ceiling: 3s,
   guesses: Estimates { local_save: 1ms, durable_save: 20ms, between_crashes: 1m },
 }
+
+// A step takes under a tenth of a second. The rest is slack for a slow save or a busy machine.
+const margin = 250ms
 
 data Count is Bytes { next: Int = 2, primes: Int = 0 }
 
@@ -98,6 +101,9 @@ fn resume(folders: Folders) -> (Adviser, Count) {
   interruption = what_happened(folders, adviser.ledger)
   adviser.report(:interrupted(interruption))
 
+  // The last run's notice would outlive a crash. It had to stay until now, to show a planned stop.
+  adviser.withdraw_notice()
+
   count = match adviser.ledger.restart_point() {
     :local_save => load<Count>(folders.save_file(:local, adviser.ledger.useful()))
     :durable_save => load_durable_save(folders, edit adviser)
@@ -167,6 +173,30 @@ fn follow(
   }
 }
 
+// A notice lapses once it's overrun. So this is called after each report, and a run that's late
+// still saves and stops as soon as it can.
+fn renew_notice(end: MonotonicTime?, edit adviser: Adviser) {
+  if end is some(time) {
+    adviser.give_notice(max(time - Clock.monotonic(), 0s), margin)
+  }
+}
+
+// Counts until the job is done or is told to stop.
+fn run_until(end: MonotonicTime?, folders: Folders, edit adviser: Adviser, edit count: Count) {
+  var stopwatch = Stopwatch { last: Clock.monotonic() }
+  while count.next < limit {
+    renew_notice(end, edit adviser)
+
+    // With this notice in the journal, the next run knows that the stop was planned.
+    if adviser.should_stop() { return write_journal(folders, adviser) }
+
+    count.step()
+    adviser.report(:worked(stopwatch.lap()))
+    renew_notice(end, edit adviser)
+    follow(adviser.advise(), folders, count, edit adviser, edit stopwatch)
+  }
+}
+
 fn print_accounts(ledger: Ledger) {
   Console.print("useful    {ledger.useful()}")
   Console.print("lost      {ledger.lost}")
@@ -175,16 +205,23 @@ fn print_accounts(ledger: Ledger) {
   Console.print("elapsed   {ledger.elapsed}")
 }
 
+const usage = "usage: demo LOCAL_FOLDER DURABLE_FOLDER [TIME_LIMIT_IN_SECONDS]"
+
 fn main() -> u8 {
-  [local, durable] = Env.args() else return io.report(2, "usage: demo LOCAL_FOLDER DURABLE_FOLDER")
+  args = Env.args()
+  [local, durable, ..] = args else return io.report(2, usage)
   folders = Folders { local: "{local}", durable: "{durable}" }
+  end: MonotonicTime? = match args[2..] {
+    [] => none
+    [word] if word.to_int() is some(seconds) and seconds > 0 =>
+      Clock.monotonic() + Duration.from_seconds(seconds)
+    else => return io.report(2, usage)
+  }
 
   var (adviser, count) = start(folders)
-  var stopwatch = Stopwatch { last: Clock.monotonic() }
-  while count.next < limit {
-    count.step()
-    adviser.report(:worked(stopwatch.lap()))
-    follow(adviser.advise(), folders, count, edit adviser, edit stopwatch)
+  run_until(end, folders, edit adviser, edit count)
+  if count.next < limit {
+    return io.report(3, "stopping at {count.next} for the time limit, so run it again to carry on")
   }
 
   Console.print("{count.primes} primes below {limit}")

@@ -177,3 +177,27 @@ test "whatever becomes of its saves, the job resumes from the best one that's le
     expect adviser.ledger.useful() == count.work() and adviser.ledger.lost == worked - count.work()
   }
 }
+
+test "a run that has overrun its limit still saves and stops, and the stop counts as planned" {
+  var (adviser, count) = start(here)
+  count.next += 1
+  adviser.report(:worked(1s))
+  run_until(Clock.monotonic() - 1s, here, edit adviser, edit count)
+  expect count.next == 3 + numbers_per_step
+
+  stopped = count
+  rates = adviser.estimates()
+  if each(false, true) { io.remove_tree(here.local) }
+  (adviser, count) = start(here)
+  expect count == stopped and adviser.ledger.lost == 0s
+  expect adviser.estimates().between_crashes == rates.between_crashes
+  expect adviser.estimates().between_machine_losses == rates.between_machine_losses
+}
+
+test "a run takes no limit from one that was killed" {
+  var (adviser, count) = start(here)
+  renew_notice(Clock.monotonic() + 1h, edit adviser)
+  work_and_follow(:keep_working, edit adviser, edit count)
+  (adviser, count) = start(here)
+  expect adviser.time_left() is none
+}
