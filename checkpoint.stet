@@ -95,6 +95,7 @@ pub fn Adviser.report(edit self, event: Event) fails Refusal {
   claim fails == not makes_sense(old @ledger, event)
   claim if fails { identical(self, old self) } else { is_booked(old @ledger, event, @ledger) }
   claim @ceiling == old @ceiling and @durable_ceiling == old @durable_ceiling
+  claim if succeeds { is_counted_down(old self, event, self) }
 
   before = @ledger
   is_planned_stop = event is :interrupted(_) and @should_stop()
@@ -126,12 +127,22 @@ pub BadNotice is Shown {
 // Says that the machine will go in `time_left`, counted from the latest report, and replaces any
 // earlier notice. The margin is the job's longest step, plus any slack for a slow save.
 pub fn Adviser.give_notice(edit self, time_left: Duration, margin: Duration) fails BadNotice {
+  claim fails == (time_left < 0s or margin < 0s or old @ledger.recovering_from is not none)
+  claim if fails { identical(self, old self) }
+  claim if succeeds {
+    is_only_notice_changed(old self, Notice { time_left, margin }, self)
+  }
+
   if time_left < 0s or margin < 0s { fail :negative_time }
   if @ledger.recovering_from is not none { fail :still_recovering }
   @countdown.notice = Notice { time_left, margin }
 }
 
-pub fn Adviser.withdraw_notice(edit self) { @countdown.notice = none }
+pub fn Adviser.withdraw_notice(edit self) {
+  claim is_only_notice_changed(old self, none, self)
+
+  @countdown.notice = none
+}
 
 // This is none if no notice stands.
 pub fn Adviser.time_left(self) -> Duration? { @countdown.notice?.time_left }
@@ -139,6 +150,9 @@ pub fn Adviser.time_left(self) -> Duration? { @countdown.notice?.time_left }
 // Says whether to stop now, with all work safe, and wait for the announced end. An interruption
 // that comes while this is true is a planned stop, and isn't learned from as a failure.
 pub fn Adviser.should_stop(self) -> Bool {
+  claim result
+    == (@is_near_after(0s) and @ledger.saved_durably == @ledger.useful() and @countdown.has_saved)
+
   // Without the need for a save, one bad estimate could stop every run before it began.
   @is_end_near() and @ledger.at_risk(:machine_loss) == 0s and @countdown.has_saved
 }
@@ -161,6 +175,14 @@ pub fn Adviser.advise(self) -> Advice {
   claim if result == :save(:local) { @ledger.unsaved > 0s }
   claim if result == :save(:durable) { not_durable > 0s }
 
+  // A notice brings the last save, and changes nothing else.
+  spec otherwise = @advice_without_notice()
+  spec is_locals_turn = @ledger.unsaved >= @ceiling and @ledger.failed_save == :durable
+  spec is_last_save = (@is_near_after(0s) and not_durable > 0s)
+    or (otherwise == :save(:local) and @is_near_after(@estimates().local_save))
+
+  claim result == if is_last_save and not is_locals_turn { :save(:durable) } else { otherwise }
+
   advice = @advice_without_notice()
   if @is_last_save_due(advice) { :save(:durable) } else { advice }
 }
@@ -179,7 +201,10 @@ fn Adviser.is_last_save_due(self, instead_of: Advice) -> Bool {
 // Whether one more step could leave too little time for a durable save.
 fn Adviser.is_end_near(self, after: Duration = 0s) -> Bool {
   notice = @countdown.notice else return false
-  notice.time_left - notice.margin - after < @experience.save_time(:durable, @guesses)
+  durable_save = @experience.save_time(:durable, @guesses)
+
+  // This is in microseconds because a sum of Durations could be clamped.
+  notice.time_left.micros() - after.micros() < notice.margin.micros() + durable_save.micros()
 }
 
 fn Adviser.advice_without_notice(self) -> Advice {
@@ -285,7 +310,7 @@ fn read_history(snapshot: [u8]) -> History? {
   bytes.try_decode<History>(body)
 }
 
-// The claims on `report` are written in terms of these definitions, which are never compiled.
+// The claims above are written in terms of these definitions, which are never compiled.
 
 spec fn makes_sense(before: Ledger, event: Event) -> Bool {
   is_running = before.recovering_from is none
@@ -330,4 +355,35 @@ spec fn is_booked(before: Ledger, event: Event, after: Ledger) -> Bool {
     and (after.unsaved, after.saved_locally, after.saved_durably) == (unsaved, local, durable)
     and after.failed_save == failed_save
     and (after.recovering_from is not none) == (event is :interrupted(_) | :recovery_unfinished(_))
+}
+
+spec fn Adviser.is_near_after(self, wait: Duration) -> Bool {
+  @countdown.notice is some(notice)
+    and notice.time_left.micros() - wait.micros()
+      < notice.margin.micros() + @estimates().durable_save.micros()
+}
+
+spec fn is_only_notice_changed(before: Adviser, notice: Notice?, after: Adviser) -> Bool {
+  identical(after, Adviser { ..before, countdown: Countdown { ..before.countdown, notice } })
+}
+
+// Says what an event does to the notice, and to the save that a run needs before it can stop.
+spec fn is_counted_down(before: Adviser, event: Event, after: Adviser) -> Bool {
+  took = after.ledger.elapsed - before.ledger.elapsed
+  ends_notice = event is :interrupted(kind) and (kind != :crash or before.should_stop())
+  notice = if before.countdown.notice is some(given)
+      and took <= given.time_left
+      and not ends_notice {
+    some(Notice { ..given, time_left: given.time_left - took })
+  } else {
+    none
+  }
+
+  has_saved = match event {
+    :saved(_, _) => true
+    :recovered(_) => false
+    else => before.countdown.has_saved
+  }
+
+  after.countdown == Countdown { notice, has_saved }
 }
