@@ -387,3 +387,7 @@ spec fn is_counted_down(before: Adviser, event: Event, after: Adviser) -> Bool {
 
   after.countdown == Countdown { notice, has_saved }
 }
+
+internal spec fn Adviser.has_notice(self, time_left: Duration, margin: Duration) -> Bool {
+  @countdown.notice is some(notice) and notice.time_left == time_left and notice.margin == margin
+}

@@ -89,7 +89,11 @@ pub data Step {
   kills_adviser: Bool = false,
   // A snapshot always follows a finished save or a recovery. This asks for one at the step's end.
   ends_with_snapshot: Bool = false,
+  // What the job says of its end at the safe point. It needn't be true.
+  news: News = :nothing,
 }
+
+pub type News = nothing | notice(time_left: Duration, margin: Duration) | withdrawal
 
 pub type Trouble = nothing | while_working(Interruption) | while_saving(Interruption)
 
@@ -213,6 +217,12 @@ fn Job.take_step(edit self, step: Step, edit adviser: Adviser) -> Ending {
   @go_through(:worked(step.work), edit adviser)
   if step.trouble is :while_working(interruption) { return :interrupted(interruption) }
 
+  match step.news {
+    :nothing => {}
+    :notice(time_left, margin) => adviser.give_notice(time_left, margin)
+    :withdrawal => adviser.withdraw_notice()
+  }
+
   :save(level) = adviser.advise() else return :unsaved
   if step.trouble is :while_saving(interruption) {
     @go_through(:save_unfinished(level, step.save_time), edit adviser)
@@ -281,4 +291,55 @@ pub fn interrupt_after_unfinished_saves(
   for (level, took) in saves { adviser.report(:save_unfinished(level, took)) }
 
   adviser.report(:interrupted(interruption))
+}
+
+pub type Outcome = still_running | stopped | cut_off
+
+// A job with any past gives notice, follows the advice and stops when told. Each step is its work
+// and the time that a save after it takes, which is held to that save's estimate.
+pub fn work_to_announced_end(
+  edit adviser: Adviser,
+  time_left: Duration,
+  margin: Duration,
+  steps: [(Duration, Duration)],
+  longest_step: Duration,
+  end: Interruption,
+) -> Outcome {
+  require longest_step <= margin, every step in steps { step.0 <= longest_step }
+  require has_time_for_step_and_save(adviser, time_left, longest_step)
+  require adviser.ledger.failed_save != :durable and end != :total_loss
+
+  // The end never comes in a step or a save, and once the job has stopped it costs nothing.
+  claim if succeeds {
+    result != :cut_off and adviser.ledger.lost == old adviser.ledger.lost
+  }
+
+  adviser.give_notice(time_left, margin)
+  var left = time_left
+  for (work, save_time) in steps {
+    invariant adviser.ledger.lost == old adviser.ledger.lost
+    invariant adviser.ledger.failed_save != :durable and adviser.has_notice(left, margin)
+    invariant adviser.should_stop() or has_time_for_step_and_save(adviser, left, longest_step)
+
+    if adviser.should_stop() { break }
+    if work > left { return :cut_off }
+    adviser.report(:worked(work))
+    left -= work
+
+    :save(level) = adviser.advise() else continue
+    estimates = adviser.estimates()
+    took =
+      min(save_time, if level == :local { estimates.local_save } else { estimates.durable_save })
+    if took > left { return :cut_off }
+    adviser.report(:saved(level, took))
+    left -= took
+  }
+
+  if not adviser.should_stop() { return :still_running }
+  adviser.report(:interrupted(end))
+  :stopped
+}
+
+fn has_time_for_step_and_save(adviser: Adviser, left: Duration, step: Duration) -> Bool {
+  0 <= adviser.estimates().durable_save.micros() <= left.micros() - step.micros()
 }

@@ -83,3 +83,17 @@ test "a job restarts from the save that holds its useful work" {
   (job, ledger) = restart_after(settings, story[..told], interruption)
   expect ledger.restart_point() == point and job.progress == progress
 }
+
+test "a job can use all of the time that its notice leaves" {
+  settings = Settings { ceiling: 24h, guesses: Estimates { ..guesses, durable_save: 3m } }
+  var adviser = Adviser.new(settings)
+  steps = List.filled(100, (1m, 3m))
+  expect work_to_announced_end(edit adviser, 60m, 1m, steps, 1m, :machine_loss) == :stopped
+  expect adviser.ledger.useful() == 57m and adviser.ledger.elapsed == 60m
+}
+
+test "an end that's always near doesn't keep local saves from a job whose durable store is down" {
+  usual = Step { ..quiet, down: :durable, news: :notice(time_left: 1m, margin: 1m) }
+  steps = List.filled(599, usual) + [Step { ..usual, trouble: :while_saving(:crash) }]
+  expect follow_advice(two_ceilings, steps, 1m) == WorstLoss { crash: 10m }
+}
