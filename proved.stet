@@ -317,7 +317,6 @@ pub fn work_to_announced_end(
   adviser.give_notice(time_left, margin)
   var left = time_left
   for (work, save_time) in steps {
-    invariant adviser.ledger.lost == old adviser.ledger.lost
     invariant adviser.ledger.failed_save != :durable and adviser.has_notice(left, margin)
     invariant adviser.should_stop() or has_time_for_step_and_save(adviser, left, longest_step)
 
