@@ -32,7 +32,7 @@ fn main() {
 ```
 
 Three programs use the package:
-- demo/main.stet is a real job to start from, with a clock and files. Build it with `stet build demo/main.stet -o tmp/demo`, run `tmp/demo tmp/local tmp/durable`, kill it, and run it again. If the durable save that it needs is missing or can't be decoded, it reports a total loss and starts from the beginning.
+- demo/main.stet is a real job to start from, with a clock and files. Build it with `stet build demo/main.stet -o tmp/demo`, run `tmp/demo tmp/local tmp/durable`, kill it, and run it again. If the durable save that it needs is missing or can't be decoded, it reports a total loss and starts from the beginning. A third argument is a time limit for that run, in whole seconds above zero. If there's still work to do as that nears, the demo saves, says so and exits with status 3, and the next run carries on.
 - simulation/main.stet compares the advice with fixed schedules on four kinds of machine. Build it with `stet build simulation/main.stet -o tmp/simulation`, and run `tmp/simulation`.
 - simulation/contest.stet searches for the best fixed schedules, and prints the table under "How good the advice is". Run it with `test/contest.sh`.
 
@@ -52,6 +52,67 @@ Each time is the time since the previous report. The adviser reads no clock, so 
 
 A report fails if its time is negative, if it's work or a save during a recovery, if it's a recovery with no interruption, or if the total would pass a Duration's 36,000 years.
 
+## When you know that the end is coming
+If a batch queue gives you a time limit, or the cloud gives you a warning, pass it on. The adviser then gets one durable save in just before the end, and tells you when to stop.
+
+```stet
+import me/checkpoint { Adviser, Settings }
+
+fn main() {
+  var adviser = Adviser.new(Settings { ceiling: 24h })
+
+  // Do this at the start of each run, once any recovery has been reported.
+  adviser.give_notice(4h, margin: 2m)
+
+  // The notice lapses if it's overrun, so don't rely on `should_stop` alone to end the loop.
+  while adviser.time_left() is not none and not adviser.should_stop() {
+    // Do a step of work here, and leave the loop if the job is done.
+    adviser.report(:worked(1m))
+
+    if adviser.advise() is :save(level) {
+      // Save here.
+      took = if level == :local { 5s } else { 3m }
+      adviser.report(:saved(level, took))
+    }
+  }
+
+  // Write the snapshot here, and exit. The next run restores it, and reports what happened.
+  adviser.report(:interrupted(:machine_loss))
+  adviser.report(:recovered(10m))
+  Console.print("{adviser.ledger.useful()} useful, {adviser.ledger.lost} lost")
+}
+```
+
+| | |
+|-|-|
+| `give_notice(time_left, margin)` | Takes no time, and replaces any earlier notice, so you can renew it as often as you like. The time left counts from your latest report. It fails during a recovery, or if either time is negative. |
+| `withdraw_notice()` | Ends the notice, at any time. |
+| `time_left()` | None if no notice stands. Every reported time counts it down, and the notice lapses once more is reported than was left. It outlives an ordinary crash, and is in the snapshot. A machine loss, a total loss or a planned stop ends it. |
+| `should_stop()` | True when the end is near, all useful work is saved durably, and some save has finished since the job last started or recovered. |
+
+**The end is near** while the time left is less than the margin plus the estimate of a durable save. Any work with no durable save then gets one, even if it seems too long to fit or one has just failed. A durable save also takes the place of a local one after which the end would be near. The one exception is that with unsaved work at `ceiling`, a local save gets its turn after a failed durable one. A notice changes no other advice.
+
+**A planned stop** is an interruption that comes while `should_stop()` is true. The ledger books it and the recovery is measured, but the rates of failure and the rule against stalls ignore it, and any further interruption in its recovery. Any other interruption counts as usual. So once you've stopped, make the interruption your next report, and count the time that the machine had left as recovery.
+
+These are simulated with 1m steps, a 1m margin, a 5s local save, a 24h ceiling, the default guesses and no crashes. Each save takes exactly its time, and a recovery takes the time that the machine had left and 10m more.
+
+| Useful time | With no notice | With notice |
+|-|-:|-:|
+| 4h limit, 3m durable save, 30 days | 79% | 94%, with no work lost |
+| 1h limit, 30m durable save, 10 days | 36% | 42% |
+| Lost at random every 2h, 3m durable save, 30 days, with warnings of 5m | 73% | 89% |
+| The same, with warnings of 2m, which are too short to save in | 73% | 73% |
+
+### Choosing the margin
+Take your longest step, and add the most that a save may outlast its estimate. The estimate is a mean, so if your saves vary, about half of them will. Until a save has been measured it's the guess, so set `Settings.guesses` too, or the first runs may lose work. For a warning, the time left also has to cover the wait for your next safe point.
+
+Too large a margin only leaves that much of each run unused. **With too small a one, the last save is cut short.** You lose all the work since the durable save before it, and the end counts as a failure. That can be far worse than giving no notice, since the runs that do stop as planned make the machine seem reliable, and keep the rule against stalls from helping.
+
+| Useful time with 1m steps, by margin | 0s | 30s | 1m | 2m |
+|-|-:|-:|-:|-:|
+| 4h limit, 3m durable save | 77% | 88% | 94% | 94% |
+| 1h limit, 30m durable save | 4% | 7% | 42% | 41% |
+
 ## The rest
 | | |
 |-|-|
@@ -68,12 +129,12 @@ If the adviser lives in the process that may die, write its snapshot somewhere d
 
 Such a job has to keep its previous save until it has written the snapshot that knows of the new one. Otherwise a kill between the two leaves it a file that the ledger doesn't describe. The demo names each save for `ledger.useful()`, which after an interruption is also the name of the one to load.
 
-The plan is the schedule with the least expected waste, to within about 1% of that waste, if interruptions come at random and the job waits for its saves. Reporting work and asking for advice take 15 to 30 ns together. Any other report plans again, which takes less than 0.1 ms for ordinary estimates.
+The plan is the schedule with the least expected waste, to within about 1% of that waste, if interruptions come at random and the job waits for its saves. Reporting work and asking for advice take 15 to 30 ns together, or about 55 ns with a notice and `should_stop()`. Any other report plans again, which takes less than 0.1 ms for ordinary estimates.
 
 ## How good the advice is
 On long runs with random interruptions, five or more of them machine losses, it wastes on average up to about a tenth more time than the best fixed schedule. Outside those limits it can waste many times more.
 
-These are simulated, with a 5s local save, a 3m durable one, a 24h ceiling and the default guesses. Each figure is the mean of eight seeds, and a single run can be further off. The fixed schedule is the best of a grid, chosen in hindsight.
+These are simulated, with a 5s local save, a 3m durable one, a 24h ceiling, the default guesses and no notices. Each figure is the mean of eight seeds, and a single run can be further off. The fixed schedule is the best of a grid, chosen in hindsight.
 
 | Time wasted | Advised | Best fixed |
 |-|-:|-:|
@@ -87,12 +148,12 @@ These are simulated, with a 5s local save, a 3m durable one, a 24h ceiling and t
 | **Cluster that crashes but never loses its machine,** 25 days | 4.3% | 3.5% |
 | **Machine taken away after exactly 1 hour, with a 30m durable save,** 10 days | 72.2% | 68.0% |
 
-- **Interruptions that come on a timetable.** The adviser learns how often they come, and not when, so it saves all along the way where one save just before the end would do. If you know your time limit, save on a schedule of your own, and report those saves.
+- **Interruptions that come on a timetable.** The adviser learns how often they come, and not when, so it saves all along the way where one save just before the end would do. If you know your time limit, give notice of it.
 - **A time limit that a durable save or a step takes much of.** The planned save starts too late to finish, so the first few runs keep nothing. The next section says what happens then.
 - **A job that meets few interruptions of one kind.** The default guesses are a crash every hour and a machine loss every day, and quiet time relaxes them only slowly. If you know that your machine is reliable, say so in `Settings.guesses`.
 
 ### The rule against stalls
-A run lasts from one machine loss to the next. After four in a row with no durable save finished, the first durable save of each run is advised sooner, by a quarter for each further such run, until work is kept. It then stays that early, unless two runs show that there's room to spare. This needs no setting, and is in the snapshot. NOTES.md has the exact rule.
+A run lasts from one machine loss to the next, not counting planned stops. After four in a row with no durable save finished, the first durable save of each run is advised sooner, by a quarter for each further such run, until work is kept. It then stays that early, unless two runs show that there's room to spare. This needs no setting, and is in the snapshot. NOTES.md has the exact rule.
 
 | Useful time, with the machine lost after every hour, in ten days | Runs that keep nothing | Share |
 |-|-:|-:|
@@ -108,17 +169,19 @@ Where it stops helping:
 - **Crashes cut the saves short.** Only machine losses count, so report a time limit as one if it takes the machine. A run gets just one early try, so a crash or a failure during that save can cost the run.
 - **Some runs are much longer than the limit.** The ten runs after a long one don't count, and two long ones close together raise the deadline. If they keep coming, only they may keep any work.
 - **The snapshot misses reports.** A run is only as long as was reported, and a try that a crash cut short is advised again unless it's reported as `:save_unfinished`.
-- **You want the best schedule.** The rule doesn't look for it. If you know your limit, a `ceiling` that leaves time for a step and the save works from the first run.
+- **You want the best schedule.** The rule doesn't look for it. If you know your limit, give notice of it.
 
 ## What's proved
 - Useful work, lost work, saving and recovery add up exactly to the elapsed time, and each report's time goes to the right one.
 - An unfinished save protects nothing. A crash loses exactly the work with no finished save, a machine loss exactly the work with no finished durable save, and a total loss all of the useful work.
-- At either ceiling the advice is to save, whatever has been learned. At the durable ceiling the save is durable, unless the latest save was a durable one that failed. When unsaved work is at `ceiling` and the latest save failed, with no interruption since, the advice is for the other kind.
+- At either ceiling the advice is to save, whatever has been learned, and with any notice. At the durable ceiling the save is durable, unless the latest save was a durable one that failed. When unsaved work is at `ceiling` and the latest save failed, with no interruption since, the advice is for the other kind.
 - No save is advised that would protect nothing new.
-- A report is refused only for the reasons above, and then changes nothing.
+- A report or a notice is refused only for the reasons above, and then changes nothing.
+- Giving or withdrawing a notice changes nothing else, so no total. It's counted down and ended as described above. It brings the last save just when described, and leaves all other advice as it would be. `should_stop()` is true just when described.
+- A job that follows the advice and stops when told is never caught in a step or a save by the announced end, which then costs it no work. That's provided the notice left time for its longest step and a durable save, no step outlasts the margin, no save fails or outlasts its estimate, and nothing else interrupts it. The latest save before the notice mustn't be a failed durable one either.
 - After an interruption, whatever was reported before it, the restart point is a save that finished and survived, or the beginning. It holds exactly the work that the ledger calls useful, and no surviving save holds more.
-- A snapshot is accepted by `restore`, with any good settings. It brings back the whole ledger, with its totals and its work at risk, and all that had been learned.
-- A job that follows the advice loses less than this to any one crash or machine loss, where a step is its longest stretch of work between safe points. That holds even if its process is killed, and it carries on from a snapshot. A total loss has no limit.
+- A snapshot is accepted by `restore`, with any good settings. It brings back the whole ledger, with its totals and its work at risk, the notice, and all that had been learned.
+- A job that follows the advice loses less than this to any one crash or machine loss, where a step is its longest stretch of work between safe points. That holds even if its process is killed, and it carries on from a snapshot, and whatever notices it gives. A total loss has no limit.
 
 | Saves that fail while the job runs on | A crash | A machine loss |
 |-|-|-|
@@ -137,8 +200,9 @@ The restart point and the limits on losses are proved of a model job, in proved.
 
 ## What's only tested
 - The estimates, that a total loss counts in them as a machine loss, which reason a refusal gives, and that each negative guess is refused.
-- That a damaged snapshot is refused, and that one from an earlier build reads back.
+- That the rates and the rule against stalls ignore a planned stop, and how much a notice gains.
+- That a damaged snapshot is refused, and that one from an earlier build reads back. An earlier build refuses this one's.
 - That the plan is good. It's compared with Young's and Daly's formulas, with a search of a grid, and with each number of local saves up to 59 under drawn ceilings. The advice is simulated against a schedule planned from the true rates, and against the fixed schedules above.
-- When saves are advised below the ceilings, and of which kind, including while one store is failing, and while the job makes saves of its own. Advice to save far too often would meet every proof.
+- When saves other than the last are advised below the ceilings, and of which kind, including while one store is failing, and while the job makes saves of its own. Advice to save far too often would meet every proof.
 - That a stalled job gets moving and stays so, under drawn limits, steps and saves, and that jobs with random losses hardly pay for that.
 - The demo.
