@@ -4,6 +4,9 @@
 - Should I ever be told to stop during a recovery? The ticket's three conditions can all hold after
   an ordinary crash, before I've recovered from it, so today I am. The crash still counts toward its
   rate, but a machine loss that follows in that recovery is then a planned stop, and doesn't.
+- Should a run's deadline apply again after a planned stop? The ticket has the rule against stalls
+  ignore that stop, so today it doesn't. Under a 1h limit with a 30m durable save, a margin of half
+  a step then leaves 7% of my time useful, where giving no notice leaves 36%.
 
 ## Rules that must always hold
 1. Useful work, lost work, saving and recovery add up exactly to the elapsed time.
@@ -30,9 +33,9 @@
     even if it kills the adviser too, as long as I can write its snapshots. While one store is down,
     a crash costs less than the ceiling and two steps. Nothing limits the cost of a total loss, of a
     machine loss while the durable store is down, or of a crash while both are.
-11. If I follow the advice and stop when told, an announced end costs me no work. That's provided the
-    notice left time for a step and the save, no step outlasts my margin, no save fails or outlasts
-    its estimate, and nothing else interrupts me.
+11. If I follow the advice and stop when told, an announced end costs me no work. That's provided
+    the notice left time for a step and the save, no step outlasts my margin, no save fails or
+    outlasts its estimate, and nothing else interrupts me.
 12. A notice changes no total. It changes no advice but the last save's, however often I renew it.
 
 ## Other rules that a user would notice
@@ -60,9 +63,9 @@
   be withdrawn at any time. It's refused during a recovery, or if either time is negative.
   - Every reported time counts it down, recovery included. It stands with 0s left, and lapses below.
   - It outlives an ordinary crash. A machine loss, a total loss or a planned stop ends it.
-- **The last save.** The end is near while the time left is less than the margin plus the estimate of
-  a durable save. Any work with no durable save then gets one, even if it seems too long to fit or
-  one has just failed.
+- **The last save.** The end is near while the time left is less than the margin plus the estimate
+  of a durable save. Any work with no durable save then gets one, even if it seems too long to fit
+  or one has just failed.
   - A durable save also takes the place of a local one after which the end would be near, or past.
   - The one exception to both is when unsaved work is at `ceiling` and the latest save was a durable
     one that failed. The advice is then to save locally.
@@ -92,9 +95,9 @@
 - A job's own saves, finished or not, restart the interval but can't crowd out the other store. A
   durable save is overdue half an interval after its planned time. After a failed durable save, a
   local one is overdue at two intervals of unsaved work.
-- After a durable save fails, the next is local if there's unsaved work, even at the durable ceiling,
-  unless it's the last save. While local saves fail, durable ones come at the pace that would be best
-  with no local saves.
+- After a durable save fails, the next is local if there's unsaved work, even at the durable
+  ceiling, unless it's the last save. While local saves fail, durable ones come at the pace that
+  would be best with no local saves.
 - A ceiling has to be more than 0s, and a guess can't be negative. A `durable_ceiling` below
   `ceiling` is allowed, and is then the one that's reached.
 - A snapshot holds no settings. `restore` uses the ones that it's given.

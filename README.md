@@ -64,8 +64,7 @@ fn main() {
   // Do this at the start of each run, once any recovery has been reported.
   adviser.give_notice(4h, margin: 2m)
 
-  // The notice lapses if it's overrun, so don't rely on `should_stop` alone to end the loop.
-  while adviser.time_left() is not none and not adviser.should_stop() {
+  while not adviser.should_stop() {
     // Do a step of work here, and leave the loop if the job is done.
     adviser.report(:worked(1m))
 
@@ -93,6 +92,8 @@ fn main() {
 **The end is near** while the time left is less than the margin plus the estimate of a durable save. Any work with no durable save then gets one, even if it seems too long to fit or one has just failed. A durable save also takes the place of a local one after which the end would be near. The one exception is that with unsaved work at `ceiling`, a local save gets its turn after a failed durable one. A notice changes no other advice.
 
 **A planned stop** is an interruption that comes while `should_stop()` is true. The ledger books it and the recovery is measured, but the rates of failure and the rule against stalls ignore it, and any further interruption in its recovery. Any other interruption counts as usual. So once you've stopped, make the interruption your next report, and count the time that the machine had left as recovery.
+
+A job that overruns its notice isn't told to stop, and runs on until its machine goes. To stop late instead, renew the notice after each report with the time left or 0s, as the demo does.
 
 These are simulated with 1m steps, a 1m margin, a 5s local save, a 24h ceiling, the default guesses and no crashes. Each save takes exactly its time, and a recovery takes the time that the machine had left and 10m more.
 
@@ -178,7 +179,7 @@ Where it stops helping:
 - No save is advised that would protect nothing new.
 - A report or a notice is refused only for the reasons above, and then changes nothing.
 - Giving or withdrawing a notice changes nothing else, so no total. It's counted down and ended as described above. It brings the last save just when described, and leaves all other advice as it would be. `should_stop()` is true just when described.
-- A job that follows the advice and stops when told is never caught in a step or a save by the announced end, which then costs it no work. That's provided the notice left time for its longest step and a durable save, no step outlasts the margin, no save fails or outlasts its estimate, and nothing else interrupts it. The latest save before the notice mustn't be a failed durable one either.
+- A job that follows the advice and stops when told is never caught in a step or a save by the announced end, which then costs it no work, unless it's a total loss. That's provided the notice left time for its longest step and a durable save, no step outlasts the margin, no save fails or outlasts its estimate, and nothing else interrupts it. The latest save before the notice mustn't be a failed durable one either.
 - After an interruption, whatever was reported before it, the restart point is a save that finished and survived, or the beginning. It holds exactly the work that the ledger calls useful, and no surviving save holds more.
 - A snapshot is accepted by `restore`, with any good settings. It brings back the whole ledger, with its totals and its work at risk, the notice, and all that had been learned.
 - A job that follows the advice loses less than this to any one crash or machine loss, where a step is its longest stretch of work between safe points. That holds even if its process is killed, and it carries on from a snapshot, and whatever notices it gives. A total loss has no limit.
