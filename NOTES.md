@@ -1,21 +1,22 @@
 # Notes
 
 ## Open questions
-- Should I ever be told to stop during a recovery? The ticket's three conditions can all hold after
-  an ordinary crash, before I've recovered from it, so today I am. The crash still counts toward its
-  rate, but a machine loss that follows in that recovery is then a planned stop, and doesn't.
-- Should a run's deadline apply again after a planned stop? The ticket has the rule against stalls
-  ignore that stop, so today it doesn't. Under a 1h limit with a 30m durable save, a margin of half
-  a step then leaves 7% of my time useful, where giving no notice leaves 36%.
+- Should a figure for the work left spare me the save at a ceiling? The ticket makes no exception,
+  but rules 3 and 10 promise that save, and a figure can be wrong. So today it doesn't. With a 1h
+  ceiling, a 30m durable save and 20m left, I'm still sent to that save when I reach the ceiling.
+- Should it spare me the last save before an announced end? Rule 11 needs that save, so today it
+  doesn't. That's so even if my work fits in the time left and the save seems not to, since the save
+  may beat its estimate. If it doesn't, I lose work that I could have finished.
 
 ## Rules that must always hold
 1. Useful work, lost work, saving and recovery add up exactly to the elapsed time.
 2. A save that didn't finish protects nothing.
 3. When my unsaved work reaches my ceiling, the next safe point gets a save, however reliable things
-   have seemed, and whatever notice I've given.
+   have seemed, and whatever notice or figure I've given.
 4. An interruption of any kind costs me exactly the work that no surviving save holds.
 5. I'm never told to make a save that would protect nothing new, notice or no notice.
-6. A report or a notice that's refused changes nothing, and one that makes sense is never refused.
+6. A report, a notice or a figure that's refused changes nothing, and one that makes sense is never
+   refused.
 7. If interruptions come at random, and I run long enough to meet a couple of hundred, five or more
    of them machine losses, following the advice wastes on average up to about a tenth more time than
    the best fixed schedule would have. The rule stops there. With a 5s local save, a 3m durable one,
@@ -27,8 +28,8 @@
    - A two-day job on a very reliable machine wastes 3.0%, where a fixed schedule wastes 0.2%.
 8. I'm sent back to a save that finished and survived, and it holds exactly the work that's still
    called useful.
-9. A snapshot brings back my totals, my work at risk, my notice and all that had been learned,
-   unchanged. One that an earlier build wrote still reads back.
+9. A snapshot brings back my totals, my work at risk, my notice, my figure and all that had been
+   learned, unchanged. One that an earlier build wrote still reads back.
 10. If I follow the advice, a crash or a machine loss costs me less than its ceiling and one step,
     even if it kills the adviser too, as long as I can write its snapshots. While one store is down,
     a crash costs less than the ceiling and two steps. Nothing limits the cost of a total loss, of a
@@ -37,6 +38,8 @@
     the notice left time for a step and the save, no step outlasts my margin, no save fails or
     outlasts its estimate, and nothing else interrupts me.
 12. A notice changes no total. It changes no advice but the last save's, however often I renew it.
+13. While a figure for the work left stands, it plus my useful work stays what it was when I gave
+    it. Giving or withdrawing one changes no total.
 
 ## Other rules that a user would notice
 - By default only a durable save meets the ceiling, even where that stalls a job whose durable saves
@@ -74,7 +77,21 @@
   from a build without notices is taken to know of no such save.
   - An interruption of any kind while I'm told to stop is a planned stop. The rates and the rule
     against stalls ignore it, and further interruptions in its recovery. The ledger books them all,
-    and the recovery is measured as usual.
+    and the recovery is measured as usual. So a planned stop doesn't bring back a run's deadline.
+  - I may be told to stop during the recovery from an ordinary crash. That crash still counts.
+- **A figure** says how much work is left. It takes no time, replaces any earlier one, and can be
+  given or withdrawn at any time, even during a recovery. It's refused if it's negative.
+  - Reported work counts it down, and lost work is added back. Saving and recovering leave it alone.
+  - It stands at 0s, and lapses below. Work that's lost after that doesn't bring it back.
+  - If lost work takes it past the longest Duration, it reads as that until I work the excess off.
+- **Sparing a save.** A save is worth making if no figure stands, or its estimate is no more than
+  the work left. If the one that's due isn't, I'm told to continue, even past a run's deadline.
+  - In place of a durable one I get a local one, if that's worth making and I've worked the plan's
+    interval since my last save, finished or not. An interruption starts that interval again.
+  - The save at a ceiling is never spared. If only `ceiling` is reached, a local save takes the
+    place of a durable one that isn't worth making, provided it's quicker and hasn't just failed.
+  - The last save is never spared. It also takes the place of a local save that was to stand in for
+    a durable one. But if the end isn't near yet, and neither kind is worth making, I continue.
 - The demo's time limit counts from the start of its process, and is for that run alone. If the demo
   overruns it, it still saves and stops as soon as it can.
 - Useful work is all work that hasn't been lost, saved or not, so an interruption can lower it.
@@ -88,10 +105,11 @@
 - A restart from the beginning after a crash is learned as a recovery from a durable save.
 - The plan never takes recovery from a local save to be slower than from a durable one.
 - Local save times are forgotten after 20 durable saves in a row, so that they get measured again.
-- The plan changes at every report but `:worked`, and on `restore`. A notice leaves it alone.
+- The plan changes at every report but `:worked`, and on `restore`. A notice or a figure leaves it
+  alone.
 - Below the ceilings, a failed save is followed by another after an interval of work, or sooner if
-  the other store is overdue, the run reaches its deadline or the end is near. At a ceiling, every
-  safe point gets a save until one that meets it finishes.
+  the other store is overdue, the run reaches its deadline or the end is near. A figure may spare
+  that save. At a ceiling, every safe point gets a save until one that meets it finishes.
 - A job's own saves, finished or not, restart the interval but can't crowd out the other store. A
   durable save is overdue half an interval after its planned time. After a failed durable save, a
   local one is overdue at two intervals of unsaved work.
