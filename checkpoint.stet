@@ -11,6 +11,7 @@ import bytes { Bytes }
 import crc
 import ./core/events
 import ./core/experience { Experience }
+import ./core/figure { Figure }
 import ./core/ledger
 import ./core/notice { Countdown, Notice }
 import ./core/planner { best_plan }
@@ -56,6 +57,7 @@ pub type Adviser {
   guesses: Estimates,
   experience: Experience,
   countdown: Countdown,
+  figure: Figure?,
 }
   claim @ceiling > 0s and @durable_ceiling > 0s
   claim @plan.fallback_interval <= @ceiling
@@ -87,6 +89,7 @@ pub fn Adviser.new(settings: Settings) -> Adviser fails BadSettings {
     guesses: settings.guesses,
     experience: Experience.new(),
     countdown: Countdown {},
+    figure: none,
   }
 }
 
@@ -102,6 +105,9 @@ pub fn Adviser.report(edit self, event: Event) fails Refusal {
   @ledger.record(event)
   @experience.learn(event, before, is_planned_stop)
   @countdown.record(event, is_planned_stop)
+
+  // A figure that has lapsed is dropped, or lost work would bring it back.
+  if @work_left() is none { @figure = none }
 
   // Work may be reported millions of times, and only shows that things are calmer than was thought.
   // That can wait for the next save.
@@ -146,6 +152,24 @@ pub fn Adviser.withdraw_notice(edit self) {
 
 // This is none if no notice stands.
 pub fn Adviser.time_left(self) -> Duration? { @countdown.notice?.time_left }
+
+pub data NegativeWorkLeft {}
+
+pub NegativeWorkLeft is Shown {
+  fn text(self) -> Text { "the work left can't be negative" }
+}
+
+// Says how much work the job still has to do, counted from the latest report, and replaces any
+// earlier figure.
+pub fn Adviser.set_work_left(edit self, work_left: Duration) fails NegativeWorkLeft {
+  if work_left < 0s { fail NegativeWorkLeft {} }
+  @figure = Figure { work_left, useful: @ledger.useful() }
+}
+
+pub fn Adviser.withdraw_work_left(edit self) { @figure = none }
+
+// This is none if no figure stands.
+pub fn Adviser.work_left(self) -> Duration? { (try @figure).left_at(@ledger.useful()) }
 
 // Says whether to stop now, with all work safe, and wait for the announced end. An interruption
 // that comes while this is true is a planned stop, and isn't learned from as a failure.
@@ -253,7 +277,12 @@ fn Adviser.next_level(self) -> Level {
 }
 
 // Settings are left out, so that a job that's restarted with a lower ceiling gets that ceiling.
-data History { ledger: Ledger, experience: Experience, countdown: Countdown = Countdown {} }
+data History {
+  ledger: Ledger,
+  experience: Experience,
+  countdown: Countdown = Countdown {},
+  figure: Figure? = none,
+}
 
 History is Bytes { is_saved = true }
 
@@ -275,8 +304,13 @@ pub fn Adviser.snapshot(self) -> List<u8> {
     }
   }
 
-  var out =
-    bytes.encode(History { ledger: @ledger, experience: @experience, countdown: @countdown })
+  var out = bytes.encode(History {
+    ledger: @ledger,
+    experience: @experience,
+    countdown: @countdown,
+    figure: @figure,
+  })
+
   out.put_le32(crc.crc32(0, out))
   out
 }
@@ -300,6 +334,7 @@ pub fn Adviser.restore(settings: Settings, snapshot: [u8]) -> Adviser
   adviser.ledger = history.ledger
   adviser.experience = history.experience
   adviser.countdown = history.countdown
+  adviser.figure = history.figure
   adviser.replan()
   adviser
 }

@@ -365,6 +365,7 @@ test "a snapshot stays under a kilobyte, however much has happened" {
   }
 
   adviser.give_notice(age, age)
+  adviser.set_work_left(age)
   expect adviser.snapshot().size < 1000
 }
 
@@ -429,4 +430,22 @@ test "a snapshot that knows nothing of stalls still reads back" {
   hex = snapshot_from_before_stalls.replace("\n", "")
   restored = Adviser.restore(costly, codec.from_hex(hex) else panic("it's in hex"))
   expect restored.ledger == adviser.ledger and restored.estimates() == adviser.estimates()
+}
+
+// The last build with no figure for the work left wrote this one, once its job was told to stop.
+const snapshot_from_before_figures = """
+  835f0dd861f0f282a80cd13d01829d7b0aeb1bc03b47031b000e27078b7f1512233e514374757d53854ab676c2fbe7d9
+  f53df7819aaf408297172bbb1b40684cd3819aaf40819aaf40018242db3fee819aafea010095ba0a008297172bbb1b40
+  684cd3819aaf40008242db3fee819aafea01404b4c0000819aaf400084fd180147894b1b4c0000e0008bbe0c990e901a
+  8c1cdb60aa8d38900f9144c1abe19ee9e0000000001b40684cd3e0001b40e0060b001b008845c85b74b65a
+  """
+
+test "a snapshot that knows nothing of the work left still reads back" {
+  story: List<Event> = [:worked(20m), :saved(:local, 5s), :worked(36m), :saved(:durable, 3m)]
+  var adviser = adviser_after(costly, story)
+  adviser.give_notice(55s, 2m)
+
+  hex = snapshot_from_before_figures.replace("\n", "")
+  restored = Adviser.restore(costly, codec.from_hex(hex) else panic("it's in hex"))
+  expect restored == adviser and restored.work_left() is none
 }
