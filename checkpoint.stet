@@ -200,15 +200,47 @@ pub fn Adviser.advise(self) -> Advice {
   claim if result == :save(:durable) { not_durable > 0s }
 
   // A notice brings the last save, and changes nothing else.
-  spec otherwise = @advice_without_notice()
+  spec otherwise = @spare(@planned_advice())
+  spec replaced = if @is_worth(:durable) { @planned_advice() } else { otherwise }
   spec is_locals_turn = @ledger.unsaved >= @ceiling and @ledger.failed_save == :durable
   spec is_last_save = (@is_near_after(0s) and not_durable > 0s)
-    or (otherwise == :save(:local) and @is_near_after(@estimates().local_save))
+    or (replaced == :save(:local) and @is_near_after(@estimates().local_save))
 
   claim result == if is_last_save and not is_locals_turn { :save(:durable) } else { otherwise }
 
-  advice = @advice_without_notice()
-  if @is_last_save_due(advice) { :save(:durable) } else { advice }
+  planned = @planned_advice()
+  advice = @spare(planned)
+
+  // A figure may be wrong, so it doesn't spare the last save. But it can spare the local save that
+  // the last one would have replaced, and then there's no need for either yet.
+  instead_of = if @is_worth_making(:durable) { planned } else { advice }
+  if @is_last_save_due(instead_of) { :save(:durable) } else { advice }
+}
+
+// Returns the advice, or what to do instead if it's for a save that would outlast the work left.
+fn Adviser.spare(self, advice: Advice) -> Advice {
+  :save(level) = advice else return advice
+  if @is_worth_making(level) { return advice }
+
+  // A figure may be wrong, so it doesn't lift a ceiling.
+  if @is_at_a_ceiling() {
+    return if @is_local_better_at_ceiling() { :save(:local) } else { advice }
+  }
+
+  // The durable save stays due, so without the interval every safe point would get a local one.
+  is_local_due = @is_worth_making(:local) and @ledger.untried >= @plan.interval
+  if is_local_due { :save(:local) } else { :keep_working }
+}
+
+fn Adviser.is_worth_making(self, level: Level) -> Bool {
+  work_left = @work_left() else return true
+  @experience.save_time(level, @guesses) <= work_left
+}
+
+fn Adviser.is_local_better_at_ceiling(self) -> Bool {
+  @ledger.at_risk(:machine_loss) < @durable_ceiling
+    and @ledger.failed_save != :local
+    and @experience.save_time(:local, @guesses) < @experience.save_time(:durable, @guesses)
 }
 
 fn Adviser.is_last_save_due(self, instead_of: Advice) -> Bool {
@@ -231,7 +263,8 @@ fn Adviser.is_end_near(self, after: Duration = 0s) -> Bool {
   notice.time_left.micros() - after.micros() < notice.margin.micros() + durable_save.micros()
 }
 
-fn Adviser.advice_without_notice(self) -> Advice {
+// The advice with no notice and no figure.
+fn Adviser.planned_advice(self) -> Advice {
   is_time_to_save = @is_at_a_ceiling()
     or @ledger.untried >= @plan.interval
     or @is_a_store_overdue()
@@ -396,6 +429,11 @@ spec fn Adviser.is_near_after(self, wait: Duration) -> Bool {
   @countdown.notice is some(notice)
     and notice.time_left.micros() - wait.micros()
       < notice.margin.micros() + @estimates().durable_save.micros()
+}
+
+spec fn Adviser.is_worth(self, level: Level) -> Bool {
+  estimate = if level == :local { @estimates().local_save } else { @estimates().durable_save }
+  if @work_left() is some(left) { estimate <= left } else { true }
 }
 
 spec fn is_only_notice_changed(before: Adviser, notice: Notice?, after: Adviser) -> Bool {

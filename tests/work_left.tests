@@ -1,7 +1,8 @@
 // What a figure for the work left does, in small cases that can be worked out by hand.
-import checkpoint { Adviser, Estimates, Event, Interruption, NegativeWorkLeft, Settings }
+import checkpoint { Advice, Adviser, Estimates, Event, Interruption, NegativeWorkLeft, Settings }
 
-const usual = Settings { ceiling: 24h, guesses: Estimates { local_save: 5s, durable_save: 3m } }
+const guesses = Estimates { local_save: 5s, durable_save: 3m }
+const usual = Settings { ceiling: 24h, guesses }
 
 fn after_figure(work_left: Duration, story: [Event], settings: Settings = usual) -> Adviser {
   var adviser = Adviser.new(settings)
@@ -71,4 +72,149 @@ test "work from before a figure is added to it when it's lost, however large the
   adviser.report(:recovered(1m))
   adviser.report(:worked(11m))
   expect adviser.work_left() == given - 1m
+}
+
+test "a local save stands in for a durable one, once an interval, whether or not it finishes" {
+  var adviser = after_figure(2h + 2m, [:worked(2h)])
+  expect adviser.work_left() == 2m and adviser.advise() == :save(:local)
+
+  adviser.report(each(Event.saved(:local, 5s), Event.save_unfinished(:local, 5s)))
+  expect adviser.work_left() == 2m and adviser.advise() == :keep_working
+  adviser.report(:worked(1m))
+  expect adviser.advise() == :keep_working
+
+  adviser.set_work_left(adviser.plan.interval + 1m)
+  adviser.report(:worked(adviser.plan.interval - 1m - 1us))
+  expect adviser.advise() == :keep_working
+  adviser.report(:worked(1us))
+  expect adviser.advise() == :save(:local)
+}
+
+test "a save is worth making just when its estimate is no more than the work left" {
+  var adviser = Adviser.new(usual)
+  adviser.report(:worked(2h))
+  expect adviser.advise() == :save(:durable)
+
+  figures: List<(Duration, Advice)> = [
+    (3m, :save(:durable)),
+    (2m + 59s, :save(:local)),
+    (5s, :save(:local)),
+    (4s, :keep_working),
+  ]
+
+  for (work_left, advice) in figures {
+    adviser.set_work_left(work_left)
+    expect adviser.advise() == advice
+  }
+
+  adviser.withdraw_work_left()
+  expect adviser.work_left() is none and adviser.advise() == :save(:durable)
+}
+
+test "a save goes by its measured time" {
+  expect after_figure(24h + 5m, [:saved(:durable, 5m), :worked(24h - 1m)]).advise()
+    == :save(:durable)
+
+  expect after_figure(24h + 3m, [:saved(:durable, 5m), :worked(24h - 1m)]).advise() == :save(:local)
+}
+
+test "a save that was spared is due again once the figure lapses" {
+  var adviser = after_figure(10m, [:worked(10m)])
+  expect adviser.work_left() == 0s and adviser.advise() == :keep_working
+  adviser.report(:worked(1s))
+  expect adviser.work_left() is none and adviser.advise() == :save(:local)
+}
+
+// Returns the steps that got a durable save, and the time that a job of 330 steps took.
+fn run_job(work_left: Duration?) -> (List<Int>, Duration) {
+  var adviser =
+    Adviser.new(Settings { ..usual, guesses: Estimates { ..guesses, durable_save: 30m } })
+  if work_left is some(figure) { adviser.set_work_left(figure) }
+
+  var durable_saves = List<Int>()
+  for step in 1..=330 {
+    adviser.report(:worked(1m))
+    :save(level) = adviser.advise() else continue
+    adviser.report(:saved(level, if level == :local { 5s } else { 30m }))
+    if level == :durable { durable_saves.push(step) }
+  }
+
+  (durable_saves, adviser.ledger.elapsed)
+}
+
+test "a job with 20m to go finishes, and isn't sent to a 30m save" {
+  expect run_job(none) == ([310], 364m + 55s)
+  (durable_saves, elapsed) = run_job(330m)
+  expect durable_saves.is_empty() and elapsed < 336m
+}
+
+test "a figure spares the early save of a job that has stalled" {
+  var adviser = Adviser.new(usual)
+  run: List<Event> = [:worked(1m), :interrupted(:machine_loss), :recovered(1m)]
+  for _ in 0..5 {
+    for event in run { adviser.report(event) }
+  }
+
+  adviser.report(:worked(45s))
+  expect adviser.advise() == :save(:durable)
+  adviser.set_work_left(4s)
+  expect adviser.advise() == :keep_working
+}
+
+test "no figure spares the durable save at the durable ceiling" {
+  settings = each(
+    Settings { ceiling: 10m, guesses },
+    Settings { ceiling: 1h, durable_ceiling: 10m, guesses },
+  )
+
+  story: List<Event> = [:worked(9m), :saved(:local, 5s), :worked(1m)]
+  expect after_figure(10m + each(0s, 2m), story, settings).advise() == :save(:durable)
+}
+
+const two_ceilings = Settings { ceiling: 10m, durable_ceiling: 23h, guesses }
+
+// A durable save is due, and only the lower ceiling has been reached.
+const at_lower_ceiling: List<Event> = [:worked(20h), :saved(:local, 5s), :worked(10m)]
+
+test "a local save meets the lower ceiling, even if it isn't worth making, unless it fails" {
+  expect after_figure(24h, at_lower_ceiling, two_ceilings).advise() == :save(:durable)
+  var adviser = after_figure(20h + 10m + each(0s, 2m), at_lower_ceiling, two_ceilings)
+  expect adviser.advise() == :save(:local)
+  adviser.report(:save_unfinished(:local, 5s))
+  expect adviser.advise() == :save(:durable)
+  adviser.report(:save_unfinished(:durable, 5s))
+  expect adviser.advise() == :save(:local)
+}
+
+test "a local save that's no quicker doesn't stand in at a ceiling" {
+  story: List<Event> = [:worked(20h), :saved(:local, 3m), :worked(10m)]
+  expect after_figure(20h + 10m, story, two_ceilings).advise() == :save(:durable)
+}
+
+test "no figure spares the last save, even one that seems too long to fit" {
+  var adviser = after_figure(1m + each(0s, 1m), [:worked(1m)])
+  adviser.give_notice(each(4m, 2m), 2m)
+  expect adviser.advise() == :save(:durable)
+  adviser.withdraw_notice()
+  expect adviser.advise() == :keep_working
+}
+
+test "a local save that stands in for a durable one can't use up the time for the last save" {
+  var adviser = after_figure(2h + 2m, [:worked(2h)])
+  adviser.give_notice(5m + 5s, 2m)
+  expect adviser.advise() == :save(:local)
+  adviser.give_notice(5m + 4s, 2m)
+  expect adviser.advise() == :save(:durable)
+
+  // With the local save spared too, the last one can wait until the end is near.
+  adviser.set_work_left(4s)
+  expect adviser.advise() == :keep_working
+}
+
+test "a last save that's worth making still replaces a local one that isn't" {
+  settings = Settings { ..usual, guesses: Estimates { ..guesses, local_save: 1h } }
+  var adviser = after_figure(2h + 10m, [:save_unfinished(:durable, 1s), :worked(2h)], settings)
+  expect adviser.advise() == :keep_working
+  adviser.give_notice(30m, 2m)
+  expect adviser.advise() == :save(:durable)
 }
