@@ -1,0 +1,152 @@
+// Sets the adviser against a plain model of the rules for the work left, over drawn stories.
+import checkpoint { Advice, Adviser, Estimates, Event, Interruption, Level, Settings }
+
+// Small whole minutes, so that times often tie.
+type Minutes = Int where 0 <= it <= 4
+type MinutesLeft = Int where 0 <= it <= 12
+
+type Action =
+  | work(Minutes)
+  | save(Level, Minutes)
+  | fail_to_save(Level, Minutes)
+  | interrupt(Interruption)
+  | recover(Minutes)
+  | give_figure(MinutesLeft)
+  | withdraw_figure
+  | give_notice(time_left: MinutesLeft, margin: Minutes)
+  | restore
+
+data Model {
+  settings: Settings,
+  // It gets every report and notice but no figure, so it says which save is due.
+  untold: Adviser,
+  work_left: Duration? = none,
+  worked_since_save: Duration = 0s,
+  margin: Duration = 0s,
+}
+
+fn Model.report(edit self, event: Event) {
+  lost = @untold.ledger.lost
+  @untold.report(event)
+  worked = if event is :worked(took) { took } else { 0s }
+  @worked_since_save = if event is :worked(_) { @worked_since_save + worked } else { 0s }
+
+  left = @work_left else return
+  @work_left = if worked > left { none } else { left - worked + (@untold.ledger.lost - lost) }
+}
+
+// Whether a step could leave too little time for a durable save, after this wait.
+fn Model.is_near(self, wait: Duration) -> Bool {
+  @untold.time_left() is some(left) and left - wait < @margin + @untold.estimates().durable_save
+}
+
+// The ticket's rule alone, with no thought for ceilings or the last save.
+fn Model.wish(self) -> Advice {
+  due = @untold.advise()
+  left = @work_left else return due
+  estimates = @untold.estimates()
+  is_local_worth_it = estimates.local_save <= left
+  match due {
+    :save(:durable) if estimates.durable_save <= left => due
+    :save(:durable) if is_local_worth_it and @worked_since_save >= @untold.plan.interval => {
+      :save(:local)
+    }
+    :save(:local) if is_local_worth_it => due
+    else => :keep_working
+  }
+}
+
+// The wish, unless it would break a rule that must always hold.
+fn Model.advise(self) -> Advice {
+  due = @untold.advise()
+  ledger = @untold.ledger
+  estimates = @untold.estimates()
+  var advice = @wish()
+  if advice == due { return due }
+
+  if ledger.at_risk(:machine_loss) >= @untold.durable_ceiling or @is_near(0s) { return due }
+  if ledger.unsaved >= @untold.ceiling {
+    if ledger.failed_save is not none or estimates.local_save >= estimates.durable_save {
+      return due
+    }
+
+    advice = :save(:local)
+  }
+
+  // A local save that a notice has replaced needn't have waited for the interval.
+  var unwarned = copy @untold
+  unwarned.withdraw_notice()
+  if unwarned.advise() == :save(:local) and estimates.local_save <= (@work_left else 0s) {
+    advice = :save(:local)
+  }
+
+  if advice == :save(:local) and @is_near(estimates.local_save) { :save(:durable) } else { advice }
+}
+
+fn report(event: Event, edit adviser: Adviser, edit model: Model) {
+  adviser.report(event) catch _ { return }
+  model.report(event)
+}
+
+fn take_action(action: Action, edit adviser: Adviser, edit model: Model) {
+  match action {
+    :work(minutes) => report(:worked(minutes * 1m), edit adviser, edit model)
+    :save(level, minutes) => report(:saved(level, minutes * 1m), edit adviser, edit model)
+    :fail_to_save(level, minutes) => {
+      report(:save_unfinished(level, minutes * 1m), edit adviser, edit model)
+    }
+    :interrupt(kind) => report(:interrupted(kind), edit adviser, edit model)
+    :recover(minutes) => report(:recovered(minutes * 1m), edit adviser, edit model)
+    :give_figure(minutes) => {
+      adviser.set_work_left(minutes * 1m)
+      model.work_left = minutes * 1m
+    }
+    :withdraw_figure => {
+      adviser.withdraw_work_left()
+      model.work_left = none
+    }
+    :give_notice(time_left, margin) => {
+      adviser.give_notice(time_left * 1m, margin * 1m) catch _ { return }
+      model.untold.give_notice(time_left * 1m, margin * 1m)
+      model.margin = margin * 1m
+    }
+    :restore => {
+      adviser = Adviser.restore(model.settings, adviser.snapshot())
+      model.untold = Adviser.restore(model.settings, model.untold.snapshot())
+    }
+  }
+}
+
+const guesses = Estimates {
+  local_save: 1m,
+  durable_save: 4m,
+  between_crashes: 5m,
+  between_machine_losses: 20m,
+}
+
+// Few drawn stories would get as far as a durable save by themselves, so each may begin near one.
+const openings: List<List<Action>> = [
+  [],
+  [:give_figure(10), :work(4), :work(4)],
+  [:work(4), :work(4), :work(4), :save(:local, 1), :give_figure(5), :work(3)],
+  [:work(4), :work(4), :give_figure(3), :give_notice(8, 3)],
+]
+
+test "whatever a job does, its figure and advice are the model's, and nothing else changes" (
+  story: List<Action>,
+) {
+  (ceiling, durable_ceiling) = each((24h, 24h), (3m, 1h), (10m, 10m))
+  settings = Settings { ceiling, durable_ceiling, guesses }
+  var adviser = Adviser.new(settings)
+  var model = Model { settings, untold: adviser }
+  for action in each(openings) + story {
+    take_action(action, edit adviser, edit model)
+    expect adviser.work_left() == model.work_left and adviser.advise() == model.advise()
+
+    untold = model.untold
+    expect adviser.ledger == untold.ledger and adviser.plan == untold.plan
+    expect adviser.estimates() == untold.estimates()
+    expect adviser.time_left() == untold.time_left()
+    expect adviser.should_stop() == untold.should_stop()
+  }
+}
