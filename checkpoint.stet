@@ -72,6 +72,7 @@ pub fn Adviser.new(settings: Settings) -> Adviser fails BadSettings {
     result.ledger.elapsed == 0s
       and result.ledger.recovering_from is none
       and result.time_left() is none
+      and result.work_left() is none
       and result.ceiling == settings.ceiling
       and result.durable_ceiling == (settings.durable_ceiling else settings.ceiling)
   }
@@ -99,6 +100,7 @@ pub fn Adviser.report(edit self, event: Event) fails Refusal {
   claim if fails { identical(self, old self) } else { is_booked(old @ledger, event, @ledger) }
   claim @ceiling == old @ceiling and @durable_ceiling == old @durable_ceiling
   claim if succeeds { is_counted_down(old self, event, self) }
+  claim if succeeds { keeps_goal_until_passed(old self, self) }
 
   before = @ledger
   is_planned_stop = event is :interrupted(_) and @should_stop()
@@ -162,14 +164,32 @@ pub NegativeWorkLeft is Shown {
 // Says how much work the job still has to do, counted from the latest report, and replaces any
 // earlier figure.
 pub fn Adviser.set_work_left(edit self, work_left: Duration) fails NegativeWorkLeft {
+  claim fails == (work_left < 0s)
+  claim if fails { identical(self, old self) } else { @work_left() == work_left }
+  claim if succeeds { @goal() == work_left.micros() + @ledger.useful().micros() }
+  claim identical(self, Adviser { ..old self, figure: @figure })
+
   if work_left < 0s { fail NegativeWorkLeft {} }
   @figure = Figure { work_left, useful: @ledger.useful() }
 }
 
-pub fn Adviser.withdraw_work_left(edit self) { @figure = none }
+pub fn Adviser.withdraw_work_left(edit self) {
+  claim identical(self, Adviser { ..old self, figure: none })
+
+  @figure = none
+}
 
 // This is none if no figure stands.
-pub fn Adviser.work_left(self) -> Duration? { (try @figure).left_at(@ledger.useful()) }
+pub fn Adviser.work_left(self) -> Duration? {
+  spec useful = @ledger.useful().micros()
+
+  claim (result is not none) == (@goal() is some(goal) and goal >= useful)
+  claim if result is some(left) and @goal() is some(goal) {
+    left.micros() == min(goal - useful, 1 << 60)
+  }
+
+  (try @figure).left_at(@ledger.useful())
+}
 
 // Says whether to stop now, with all work safe, and wait for the announced end. An interruption
 // that comes while this is true is a planned stop, and isn't learned from as a failure.
@@ -199,6 +219,11 @@ pub fn Adviser.advise(self) -> Advice {
   claim if result == :save(:local) { @ledger.unsaved > 0s }
   claim if result == :save(:durable) { not_durable > 0s }
 
+  // Only a ceiling or a notice can bring a save that would outlast the work left.
+  claim if result is :save(level) and not @is_worth(level) {
+    @ledger.unsaved >= @ceiling or not_durable >= @durable_ceiling or @time_left() is not none
+  }
+
   // A notice brings the last save, and changes nothing else.
   spec otherwise = @spare(@planned_advice())
   spec replaced = if @is_worth(:durable) { @planned_advice() } else { otherwise }
@@ -219,6 +244,23 @@ pub fn Adviser.advise(self) -> Advice {
 
 // Returns the advice, or what to do instead if it's for a save that would outlast the work left.
 fn Adviser.spare(self, advice: Advice) -> Advice {
+  spec is_spared = advice is :save(due) and not @is_worth(due)
+  spec is_durable_needed = @ledger.unsaved + @ledger.saved_locally >= @durable_ceiling
+  spec is_local_quicker = @estimates().local_save < @estimates().durable_save
+
+  claim result
+    == if not is_spared or is_durable_needed {
+      advice
+    } else if @ledger.unsaved >= @ceiling {
+      if is_local_quicker and @ledger.failed_save != :local { :save(:local) } else { advice }
+    } else if advice == :save(:durable)
+        and @is_worth(:local)
+        and @ledger.untried >= @plan.interval {
+          :save(:local)
+        } else {
+          :keep_working
+        }
+
   :save(level) = advice else return advice
   if @is_worth_making(level) { return advice }
 
@@ -334,6 +376,7 @@ pub fn Adviser.snapshot(self) -> List<u8> {
       restored.ledger == @ledger
         and restored.experience == @experience
         and restored.countdown == @countdown
+        and restored.figure == @figure
     }
   }
 
@@ -429,6 +472,17 @@ spec fn Adviser.is_near_after(self, wait: Duration) -> Bool {
   @countdown.notice is some(notice)
     and notice.time_left.micros() - wait.micros()
       < notice.margin.micros() + @estimates().durable_save.micros()
+}
+
+// The figure plus the useful work, as they were when it was given, in microseconds.
+internal spec fn Adviser.goal(self) -> Int? {
+  given = try @figure
+  given.work_left.micros() + given.useful.micros()
+}
+
+spec fn keeps_goal_until_passed(before: Adviser, after: Adviser) -> Bool {
+  stands = before.goal() is some(goal) and after.ledger.useful().micros() <= goal
+  after.figure == if stands { before.figure } else { none }
 }
 
 spec fn Adviser.is_worth(self, level: Level) -> Bool {
