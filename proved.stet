@@ -91,9 +91,21 @@ pub data Step {
   ends_with_snapshot: Bool = false,
   // What the job says of its end at the safe point. It needn't be true.
   news: News = :nothing,
+  // The same for the work that it has left.
+  outlook: Outlook = :nothing,
 }
 
 pub type News = nothing | notice(time_left: Duration, margin: Duration) | withdrawal
+
+pub type Outlook = nothing | work_left(Duration) | withdrawal
+
+fn Outlook.tell(self, edit adviser: Adviser) {
+  match self {
+    :nothing => {}
+    :work_left(work_left) => adviser.set_work_left(work_left)
+    :withdrawal => adviser.withdraw_work_left()
+  }
+}
 
 pub type Trouble = nothing | while_working(Interruption) | while_saving(Interruption)
 
@@ -223,6 +235,7 @@ fn Job.take_step(edit self, step: Step, edit adviser: Adviser) -> Ending {
     :withdrawal => adviser.withdraw_notice()
   }
 
+  step.outlook.tell(edit adviser)
   :save(level) = adviser.advise() else return :unsaved
   if step.trouble is :while_saving(interruption) {
     @go_through(:save_unfinished(level, step.save_time), edit adviser)
@@ -293,15 +306,33 @@ pub fn interrupt_after_unfinished_saves(
   adviser.report(:interrupted(interruption))
 }
 
+// Whatever a job reports after giving a figure, the figure plus its useful work stays the same for
+// as long as the figure stands. Only a sum that no Duration can hold is left out.
+pub fn report_after_figure(edit adviser: Adviser, work_left: Duration, story: [Event]) {
+  spec goal = work_left.micros() + (old adviser).ledger.useful().micros()
+
+  claim if succeeds and goal <= 1 << 60 and adviser.work_left() is some(left) {
+    left.micros() + adviser.ledger.useful().micros() == goal
+  }
+
+  adviser.set_work_left(work_left)
+  for event in story {
+    invariant adviser.goal() is none or adviser.goal() == goal
+
+    adviser.report(event) catch _ {}
+  }
+}
+
 pub type Outcome = still_running | stopped | cut_off
 
-// A job with any past gives notice, follows the advice and stops when told. Each step is its work
-// and the time that a save after it takes, which is held to that save's estimate.
+// A job with any past gives notice, follows the advice and stops when told. Each step is its work,
+// the time that a save after it takes, which is held to that save's estimate, and what the job says
+// of the work that it has left, which needn't be true.
 pub fn work_to_announced_end(
   edit adviser: Adviser,
   time_left: Duration,
   margin: Duration,
-  steps: [(Duration, Duration)],
+  steps: [(Duration, Duration, Outlook)],
   longest_step: Duration,
   end: Interruption,
 ) -> Outcome {
@@ -316,7 +347,7 @@ pub fn work_to_announced_end(
 
   adviser.give_notice(time_left, margin)
   var left = time_left
-  for (work, save_time) in steps {
+  for (work, save_time, outlook) in steps {
     invariant adviser.ledger.failed_save != :durable and adviser.has_notice(left, margin)
     invariant adviser.should_stop() or has_time_for_step_and_save(adviser, left, longest_step)
 
@@ -324,6 +355,7 @@ pub fn work_to_announced_end(
     if work > left { return :cut_off }
     adviser.report(:worked(work))
     left -= work
+    outlook.tell(edit adviser)
 
     :save(level) = adviser.advise() else continue
     estimates = adviser.estimates()

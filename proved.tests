@@ -87,7 +87,7 @@ test "a job restarts from the save that holds its useful work" {
 test "a job can use all of the time that its notice leaves" {
   settings = Settings { ceiling: 24h, guesses: Estimates { ..guesses, durable_save: 3m } }
   var adviser = Adviser.new(settings)
-  steps = List.filled(100, (1m, 3m))
+  steps = List.filled(100, (1m, 3m, each(Outlook.nothing, Outlook.work_left(0s))))
   expect work_to_announced_end(edit adviser, 60m, 1m, steps, 1m, :machine_loss) == :stopped
   expect adviser.ledger.useful() == 57m and adviser.ledger.elapsed == 60m
 }
@@ -96,4 +96,16 @@ test "an end that's always near doesn't keep local saves from a job whose durabl
   usual = Step { ..quiet, down: :durable, news: :notice(time_left: 1m, margin: 1m) }
   steps = List.filled(599, usual) + [Step { ..usual, trouble: :while_saving(:crash) }]
   expect follow_advice(two_ceilings, steps, 1m) == WorstLoss { crash: 10m }
+}
+
+test "a job that always says that it's done loses up to its ceilings, and no more" {
+  usual = Step { ..quiet, outlook: :work_left(0s) }
+  steps = List.filled(9, usual)
+    + [Step { ..usual, trouble: :while_saving(:crash) }]
+    + List.filled(29, usual)
+    + [Step { ..usual, trouble: :while_saving(:machine_loss) }]
+
+  // With no figure, these rates bring saves long before the ceilings.
+  settings = Settings { ..two_ceilings, guesses: Estimates { between_machine_losses: 1h } }
+  expect follow_advice(settings, steps, 1m) == WorstLoss { crash: 10m, machine_loss: 30m }
 }
