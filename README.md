@@ -114,6 +114,52 @@ Too large a margin only leaves that much of each run unused. **With too small a 
 | 4h limit, 3m durable save | 77% | 88% | 94% | 94% |
 | 1h limit, 30m durable save | 4% | 7% | 42% | 41% |
 
+## When you're nearly done
+With 20 minutes of work to go, finishing is quicker than a 30-minute save. Say how much work is left, and the adviser spares you that save.
+
+```stet
+import me/checkpoint { Adviser, Estimates, Settings }
+
+fn main() {
+  guesses = Estimates { local_save: 5s, durable_save: 30m }
+  var adviser = Adviser.new(Settings { ceiling: 24h, guesses })
+  adviser.set_work_left(330m)
+
+  for _ in 0..330 {
+    // Do a step of work here.
+    adviser.report(:worked(1m))
+
+    if adviser.advise() is :save(level) {
+      // Save here.
+      took = if level == :local { 5s } else { 30m }
+      adviser.report(:saved(level, took))
+    }
+  }
+
+  // Write the results here, somewhere durable. With no figure, this job takes 30m longer.
+  Console.print("{adviser.ledger.elapsed} in all")
+}
+```
+
+| | |
+|-|-|
+| `set_work_left(work_left)` | Gives a *figure*: the work still to do, counted from your latest report, so report an interruption first. It takes no time, replaces any earlier figure, and is accepted during a recovery too. It fails if it's negative. |
+| `withdraw_work_left()` | Ends the figure, at any time. |
+| `work_left()` | None if no figure stands. Reported work counts it down, and lost work is added back. Saving and recovering leave it alone. It stands at 0s, and lapses for good once you report more work than was left. It's in the snapshot. |
+
+**A save is worth making** only if its estimate is no more than the work left. If the one that's due isn't, the advice is to keep working. In place of a durable one you get a local one, if that's worth making and you've worked the plan's `interval` since your last save, finished or not, or your last interruption. The estimates, the plan and `should_stop()` take no account of a figure.
+
+A figure can be wrong, so two saves are never spared:
+- **The save at a ceiling.** If you've only reached `ceiling`, and not `durable_ceiling`, a quicker local save takes the place of a durable one that isn't worth making, unless a local one has just failed.
+- **The last save before an announced end,** even if your work would fit in the time left. It still replaces any local save after which the end would be near. If you'd rather race the end, withdraw the notice.
+
+### What a wrong figure can cost
+**Too large** a figure only costs you saves that you'd have made with none. The job above makes its 30m save after all if it says 340m.
+
+**Too small** a figure spares saves that you need. An interruption then costs all the work that they would have protected, which can be far more than the figure is out by. If the job above says 320m, the durable save that's due after 310m waits until the figure lapses at 321m. A machine loss in between costs over five hours, and the job pays for the save in the end anyway. A true figure takes the same risk until you finish, but there it saves you the 30m.
+
+A figure only spares a save that's longer than the figure, so if you leave it alone, it lapses within that much more work. **One that you keep renewing too low never lapses.** Then only the ceilings and a notice protect you, and the rule against stalls can't help, so a job whose machine never lasts until its ceiling may keep nothing. If in doubt, say more, or withdraw the figure.
+
 ## The rest
 | | |
 |-|-|
@@ -130,12 +176,12 @@ If the adviser lives in the process that may die, write its snapshot somewhere d
 
 Such a job has to keep its previous save until it has written the snapshot that knows of the new one. Otherwise a kill between the two leaves it a file that the ledger doesn't describe. The demo names each save for `ledger.useful()`, which after an interruption is also the name of the one to load.
 
-The plan is the schedule with the least expected waste, to within about 1% of that waste, if interruptions come at random and the job waits for its saves. Reporting work and asking for advice take 15 to 30 ns together, or about 55 ns with a notice and `should_stop()`. Any other report plans again, which takes less than 0.1 ms for ordinary estimates.
+The plan is the schedule with the least expected waste, to within about 1% of that waste, if interruptions come at random and the job waits for its saves. Reporting work and asking for advice take 15 to 30 ns together, or about 55 ns with a figure, or with a notice and `should_stop()`. Any other report plans again, which takes less than 0.1 ms for ordinary estimates.
 
 ## How good the advice is
 On long runs with random interruptions, five or more of them machine losses, it wastes on average up to about a tenth more time than the best fixed schedule. Outside those limits it can waste many times more.
 
-These are simulated, with a 5s local save, a 3m durable one, a 24h ceiling, the default guesses and no notices. Each figure is the mean of eight seeds, and a single run can be further off. The fixed schedule is the best of a grid, chosen in hindsight.
+These are simulated, with a 5s local save, a 3m durable one, a 24h ceiling, the default guesses and no notices or figures. Each number is the mean of eight seeds, and a single run can be further off. The fixed schedule is the best of a grid, chosen in hindsight.
 
 | Time wasted | Advised | Best fixed |
 |-|-:|-:|
@@ -175,14 +221,16 @@ Where it stops helping:
 ## What's proved
 - Useful work, lost work, saving and recovery add up exactly to the elapsed time, and each report's time goes to the right one.
 - An unfinished save protects nothing. A crash loses exactly the work with no finished save, a machine loss exactly the work with no finished durable save, and a total loss all of the useful work.
-- At either ceiling the advice is to save, whatever has been learned, and with any notice. At the durable ceiling the save is durable, unless the latest save was a durable one that failed. When unsaved work is at `ceiling` and the latest save failed, with no interruption since, the advice is for the other kind.
+- At either ceiling the advice is to save, whatever has been learned, and with any notice or figure. At the durable ceiling the save is durable, unless the latest save was a durable one that failed. When unsaved work is at `ceiling` and the latest save failed, with no interruption since, the advice is for the other kind.
 - No save is advised that would protect nothing new.
-- A report or a notice is refused only for the reasons above, and then changes nothing.
+- A report, a notice or a figure is refused only for the reasons above, and then changes nothing.
 - Giving or withdrawing a notice changes nothing else, so no total. It's counted down and ended as described above. It brings the last save just when described, and leaves all other advice as it would be. `should_stop()` is true just when described.
-- A job that follows the advice and stops when told is never caught in a step or a save by the announced end, which then costs it no work, unless it's a total loss. That's provided the notice left time for its longest step and a durable save, no step outlasts the margin, no save fails or outlasts its estimate, and nothing else interrupts it. The latest save before the notice mustn't be a failed durable one either.
+- Giving or withdrawing a figure changes nothing else, so no total. While it stands, it plus the useful work stays what it was, if that sum is within a Duration's 36,000 years. It lapses just when described.
+- A figure spares a save, or puts a local one in its place, just when described. Below the ceilings and with no notice, no save is advised whose estimate is more than the work left.
+- A job that follows the advice and stops when told is never caught in a step or a save by the announced end, which then costs it no work, unless it's a total loss, whatever figures it gives. That's provided the notice left time for its longest step and a durable save, no step outlasts the margin, no save fails or outlasts its estimate, and nothing else interrupts it. The latest save before the notice mustn't be a failed durable one either.
 - After an interruption, whatever was reported before it, the restart point is a save that finished and survived, or the beginning. It holds exactly the work that the ledger calls useful, and no surviving save holds more.
-- A snapshot is accepted by `restore`, with any good settings. It brings back the whole ledger, with its totals and its work at risk, the notice, and all that had been learned.
-- A job that follows the advice loses less than this to any one crash or machine loss, where a step is its longest stretch of work between safe points. That holds even if its process is killed, and it carries on from a snapshot, and whatever notices it gives. A total loss has no limit.
+- A snapshot is accepted by `restore`, with any good settings. It brings back the whole ledger, with its totals and its work at risk, the notice, the figure, and all that had been learned.
+- A job that follows the advice loses less than this to any one crash or machine loss, where a step is its longest stretch of work between safe points. That holds even if its process is killed, and it carries on from a snapshot, and whatever notices and figures it gives. A total loss has no limit.
 
 | Saves that fail while the job runs on | A crash | A machine loss |
 |-|-|-|
@@ -202,6 +250,7 @@ The restart point and the limits on losses are proved of a model job, in proved.
 ## What's only tested
 - The estimates, that a total loss counts in them as a machine loss, which reason a refusal gives, and that each negative guess is refused.
 - That the rates and the rule against stalls ignore a planned stop, and how much a notice gains.
+- The count of work since the last save, which decides when a local save stands in for a durable one, and how much time a figure saves.
 - That a damaged snapshot is refused, and that one from an earlier build reads back. An earlier build refuses this one's.
 - That the plan is good. It's compared with Young's and Daly's formulas, with a search of a grid, and with each number of local saves up to 59 under drawn ceilings. The advice is simulated against a schedule planned from the true rates, and against the fixed schedules above.
 - When saves other than the last are advised below the ceilings, and of which kind, including while one store is failing, and while the job makes saves of its own. Advice to save far too often would meet every proof.

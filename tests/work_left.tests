@@ -148,6 +148,13 @@ test "a job with 20m to go finishes, and isn't sent to a 30m save" {
   expect durable_saves.is_empty() and elapsed < 336m
 }
 
+// These are README.md's figures.
+test "a figure that's too small puts a save off until it lapses, and one too large spares none" {
+  expect run_job(320m).0 == [321]
+  expect run_job(339m).0 == List<Int>()
+  expect run_job(340m) == run_job(none)
+}
+
 test "a figure spares the early save of a job that has stalled" {
   var adviser = Adviser.new(usual)
   run: List<Event> = [:worked(1m), :interrupted(:machine_loss), :recovered(1m)]
