@@ -176,7 +176,7 @@ If the adviser lives in the process that may die, write its snapshot somewhere d
 
 Such a job has to keep its previous save until it has written the snapshot that knows of the new one. Otherwise a kill between the two leaves it a file that the ledger doesn't describe. The demo names each save for `ledger.useful()`, which after an interruption is also the name of the one to load.
 
-The plan is the schedule with the least expected waste, to within about 1% of that waste, if interruptions come at random and the job waits for its saves. Reporting work and asking for advice take 15 to 30 ns together, or about 55 ns with a figure, or with a notice and `should_stop()`. Any other report plans again, which takes less than 0.1 ms for ordinary estimates.
+The plan is the schedule with the least expected waste, to within about 1% of that waste, if interruptions come at random and the job waits for its saves. Reporting work and asking for advice take 15 to 30 ns together, or about 55 ns with a notice and `should_stop()`. Any other report plans again, which takes less than 0.1 ms for ordinary estimates.
 
 ## How good the advice is
 On long runs with random interruptions, five or more of them machine losses, it wastes on average up to about a tenth more time than the best fixed schedule. Outside those limits it can waste many times more.

@@ -109,7 +109,7 @@ pub fn Adviser.report(edit self, event: Event) fails Refusal {
   @countdown.record(event, is_planned_stop)
 
   // A figure that has lapsed is dropped, or lost work would bring it back.
-  if @work_left() is none { @figure = none }
+  if @figure is not none and @work_left() is none { @figure = none }
 
   // Work may be reported millions of times, and only shows that things are calmer than was thought.
   // That can wait for the next save.
@@ -238,7 +238,7 @@ pub fn Adviser.advise(self) -> Advice {
 
   // A figure may be wrong, so it doesn't spare the last save. But it can spare the local save that
   // the last one would have replaced, and then there's no need for either yet.
-  instead_of = if @is_worth_making(:durable) { planned } else { advice }
+  instead_of = if advice == planned or @is_worth_making(:durable) { planned } else { advice }
   if @is_last_save_due(instead_of) { :save(:durable) } else { advice }
 }
 
