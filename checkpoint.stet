@@ -247,19 +247,19 @@ fn Adviser.spare(self, advice: Advice) -> Advice {
   spec is_spared = advice is :save(due) and not @is_worth(due)
   spec is_durable_needed = @ledger.unsaved + @ledger.saved_locally >= @durable_ceiling
   spec is_local_quicker = @estimates().local_save < @estimates().durable_save
+  spec is_local_wanted = if @ledger.unsaved >= @ceiling {
+    is_local_quicker and @ledger.failed_save != :local
+  } else {
+    advice == :save(:durable) and @is_worth(:local) and @ledger.untried >= @plan.interval
+  }
 
-  claim result
-    == if not is_spared or is_durable_needed {
-      advice
-    } else if @ledger.unsaved >= @ceiling {
-      if is_local_quicker and @ledger.failed_save != :local { :save(:local) } else { advice }
-    } else if advice == :save(:durable)
-        and @is_worth(:local)
-        and @ledger.untried >= @plan.interval {
-          :save(:local)
-        } else {
-          :keep_working
-        }
+  claim if not is_spared or is_durable_needed {
+    result == advice
+  } else if is_local_wanted {
+    result == :save(:local)
+  } else {
+    result == if @ledger.unsaved >= @ceiling { advice } else { :keep_working }
+  }
 
   :save(level) = advice else return advice
   if @is_worth_making(level) { return advice }
