@@ -219,18 +219,31 @@ Where it stops helping:
 - **You want the best schedule.** The rule doesn't look for it. If you know your limit, give notice of it.
 
 ## What's proved
+**The accounts**
 - Useful work, lost work, saving and recovery add up exactly to the elapsed time, and each report's time goes to the right one.
 - An unfinished save protects nothing. A crash loses exactly the work with no finished save, a machine loss exactly the work with no finished durable save, and a total loss all of the useful work.
-- At either ceiling the advice is to save, whatever has been learned, and with any notice or figure. At the durable ceiling the save is durable, unless the latest save was a durable one that failed. When unsaved work is at `ceiling` and the latest save failed, with no interruption since, the advice is for the other kind.
-- No save is advised that would protect nothing new.
 - A report, a notice or a figure is refused only for the reasons above, and then changes nothing.
-- Giving or withdrawing a notice changes nothing else, so no total. It's counted down and ended as described above. It brings the last save just when described, and leaves all other advice as it would be. `should_stop()` is true just when described.
-- Giving or withdrawing a figure changes nothing else, so no total. While it stands, it plus the useful work stays what it was, if that sum is within a Duration's 36,000 years. It lapses just when described.
-- A figure spares a save, or puts a local one in its place, just when described. Below the ceilings and with no notice, no save is advised whose estimate is more than the work left.
-- A job that follows the advice and stops when told is never caught in a step or a save by the announced end, which then costs it no work, unless it's a total loss, whatever figures it gives. That's provided the notice left time for its longest step and a durable save, no step outlasts the margin, no save fails or outlasts its estimate, and nothing else interrupts it. The latest save before the notice mustn't be a failed durable one either.
-- After an interruption, whatever was reported before it, the restart point is a save that finished and survived, or the beginning. It holds exactly the work that the ledger calls useful, and no surviving save holds more.
+- Giving or withdrawing a notice or a figure changes nothing else, so no total.
+- A notice is counted down and ended as described above.
+- While a figure stands, it plus the useful work stays what it was, if that sum is within a Duration's 36,000 years. It lapses just when described.
 - A snapshot is accepted by `restore`, with any good settings. It brings back the whole ledger, with its totals and its work at risk, the notice, the figure, and all that had been learned.
-- A job that follows the advice loses less than this to any one crash or machine loss, where a step is its longest stretch of work between safe points. That holds even if its process is killed, and it carries on from a snapshot, and whatever notices and figures it gives. A total loss has no limit.
+
+**The advice**
+- At either ceiling the advice is to save, whatever has been learned, and with any notice or figure. At the durable ceiling the save is durable, unless the latest save was a durable one that failed.
+- If unsaved work is at `ceiling` and the latest save failed, with no interruption since, the advice is for the other kind.
+- No save is advised that would protect nothing new.
+- Below the ceilings and with no notice, no save is advised whose estimate is more than the work left.
+- A notice brings the last save when described, and `should_stop()` is true just when described.
+- Of the saves that fall due, a figure spares or replaces just those described. Which saves fall due below the ceilings is only tested.
+
+**A job that calls the adviser**
+- After an interruption, whatever was reported before it, the restart point is a save that finished and survived, or the beginning. It holds exactly the work that the ledger calls useful, and no surviving save holds more.
+- If a job follows the advice and stops when told, the announced end never catches it in a step or a save, whatever figures it gives. The end then costs it no work, unless it's a total loss. All of these have to hold:
+  - The notice left time for the longest step and a durable save, and no step outlasts the margin.
+  - No save fails or outlasts its estimate, and the latest save before the notice wasn't a failed durable one.
+  - The job makes no save of its own. Even a quick local one can use up the time for the last save.
+  - Nothing else interrupts it.
+- If a job follows the advice, any one crash or machine loss costs it less than the table says, whatever notices and figures it gives. That holds even if its process is killed, and it carries on from a snapshot. A step is its longest stretch of work between safe points. A total loss has no limit.
 
 | Saves that fail while the job runs on | A crash | A machine loss |
 |-|-|-|
@@ -240,8 +253,11 @@ Where it stops helping:
 | Both kinds, one after the other | No limit | No limit |
 
 ### Where the proofs stop
-The restart point and the limits on losses are proved of a model job, in proved.stet, that keeps its own progress and saves and calls the real adviser.
-- That job reports truly, keeps each save until the next of its kind is whole, and loses saves only in the interruptions that it reports.
+No proof says that a job ever finishes, or keeps any work. The limits are on each loss, and a stalled job can lose that much again and again.
+
+The last three rules are proved of model jobs, in proved.stet, that call the real adviser.
+- Such a job reports truly, keeps each save until the next of its kind is whole, and loses saves only in the interruptions that it reports.
+- For the announced end, it gives one true notice, and doesn't renew it or restore a snapshot before the end.
 - It can always write its snapshot, even while the durable store is down. If a real job can't, and runs on, then a kill costs it everything since the last one. The demo keeps its snapshot in the durable store, and stops when it can't write it.
 - It restores with the settings that it had, and writes a snapshot together with each finished save and each recovery. A real job can be killed between a save and its snapshot. If it has kept the previous save, as it should, that's the same as a kill during the save. That the demo does so is only tested.
 - Interruptions during a recovery count together with the one that began it, as one of the worst kind among them.
@@ -249,10 +265,11 @@ The restart point and the limits on losses are proved of a model job, in proved.
 
 ## What's only tested
 - The estimates, that a total loss counts in them as a machine loss, which reason a refusal gives, and that each negative guess is refused.
-- That the rates and the rule against stalls ignore a planned stop, and how much a notice gains.
+- That a notice or a figure changes no advice but what's described above.
+- That `time_left()` reads the notice rightly, that the rates and the rule against stalls ignore a planned stop, and how much a notice gains.
 - The count of work since the last save, which decides when a local save stands in for a durable one, and how much time a figure saves.
 - That a damaged snapshot is refused, and that one from an earlier build reads back. An earlier build refuses this one's.
 - That the plan is good. It's compared with Young's and Daly's formulas, with a search of a grid, and with each number of local saves up to 59 under drawn ceilings. The advice is simulated against a schedule planned from the true rates, and against the fixed schedules above.
 - When saves other than the last are advised below the ceilings, and of which kind, including while one store is failing, and while the job makes saves of its own. Advice to save far too often would meet every proof.
-- That a stalled job gets moving and stays so, under drawn limits, steps and saves, and that jobs with random losses hardly pay for that.
+- That a stalled job with no figure gets moving and stays so, under drawn limits, steps and saves, and that jobs with random losses hardly pay for that.
 - The demo.
