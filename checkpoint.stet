@@ -216,6 +216,11 @@ pub fn Adviser.advise(self) -> Advice {
     result != :save(level)
   }
 
+  // A stalled job has no other way to get moving, so nothing that it says can put this save off.
+  claim if @experience.is_past_deadline() and not_durable > 0s {
+    result == :save(:durable) or (result == :save(:local) and @ledger.failed_save == :durable)
+  }
+
   claim if result == :save(:local) { @ledger.unsaved > 0s }
   claim if result == :save(:durable) { not_durable > 0s }
 

@@ -97,3 +97,43 @@ test "a figure that's renewed too low doesn't stall a job" {
   var job = Job { work: 10h, limit: 4h, figure: :renewed(1m) }
   expect job.finishes_within(12)
 }
+
+type Minutes = Int where 10 <= it <= 600
+type Thousandths = Int where 10 <= it <= 1000
+
+// A time, in quarters of the limit. It may be far too short or far too long.
+type Quarters = Int where 0 <= it <= 12
+
+// The step takes any part of the limit, and a durable save any part of what's left.
+test "under any limit that a step and a save fit in, work goes on being kept, whatever the figure" (
+  minutes: Minutes,
+  step_part: Thousandths,
+  durable_part: Thousandths,
+  local_part: Thousandths,
+  guesses: (Quarters, Quarters),
+  said: Quarters,
+  margin: Quarters?,
+) {
+  limit = minutes * 1m
+  step = limit * step_part / 1000
+  var job = Job {
+    work: 1000 * limit,
+    limit,
+    figure: each(Figure.untold, Figure.once(limit * said / 4), Figure.renewed(limit * said / 4)),
+    step,
+    local_save: limit * local_part / 1000,
+    durable_save: (limit - step) * durable_part / 1000,
+    margin: margin.map(quarters => step * quarters / 4),
+    adviser: guessing(limit * guesses.0 / 4, limit * guesses.1 / 4),
+  }
+
+  for _ in 0..3 {
+    kept = job.adviser.ledger.saved_durably
+    for _ in 0..40 {
+      job.run()
+      if job.adviser.ledger.saved_durably > kept { break }
+    }
+
+    expect job.adviser.ledger.saved_durably > kept
+  }
+}
