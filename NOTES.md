@@ -1,9 +1,8 @@
 # Notes
 
 ## Open questions
-- Should a figure for the work left spare me the save at a ceiling? The ticket makes no exception,
-  but rules 3 and 10 promise that save, and a figure can be wrong. So today it doesn't. With a 1h
-  ceiling, a 30m durable save and 20m left, I'm still sent to that save when I reach the ceiling.
+- Should rule 14 cover a durable store that fails the deadline's one try in every run? Today it
+  doesn't. The plan takes over after that try, and a figure may spare the plan's saves.
 - Should it spare me the last save before an announced end? Rule 11 needs that save, so today it
   doesn't. That's so even if my work fits in the time left and the save seems not to, since the save
   may beat its estimate. If it doesn't, I lose work that I could have finished.
@@ -40,6 +39,8 @@
 12. A notice changes no total. It changes no advice but the last save's, however often I renew it.
 13. While a figure for the work left stands, it plus my useful work stays what it was when I gave
     it. Giving or withdrawing one changes no total.
+14. Under a fixed time limit with no crashes, a job that gets moving with no figure also gets moving
+    with one, true or not. That takes it that only the limit keeps a save from finishing.
 
 ## Other rules that a user would notice
 - By default only a durable save meets the ceiling, even where that stalls a job whose durable saves
@@ -85,7 +86,8 @@
   - It stands at 0s, and lapses below. Work that's lost after that doesn't bring it back.
   - If lost work takes it past the longest Duration, it reads as that until I work the excess off.
 - **Sparing a save.** A save is worth making if no figure stands, or its estimate is no more than
-  the work left. If the one that's due isn't, I'm told to continue, even past a run's deadline.
+  the work left. If the one that's due isn't, I'm told to continue.
+  - At a run's deadline a figure spares and replaces nothing, until the run has had its try.
   - In place of a durable one I get a local one, if that's worth making and I've worked the plan's
     interval since my last save, finished or not. An interruption starts that interval again.
   - The save at a ceiling is never spared. If only `ceiling` is reached, a local save takes the

@@ -149,8 +149,9 @@ fn main() {
 
 **A save is worth making** only if its estimate is no more than the work left. If the one that's due isn't, the advice is to keep working. In place of a durable one you get a local one, if that's worth making and you've worked the plan's `interval` since your last save, finished or not, or your last interruption. The estimates, the plan and `should_stop()` take no account of a figure.
 
-A figure can be wrong, so two saves are never spared:
+A figure can be wrong, so three saves are never spared:
 - **The save at a ceiling.** If you've only reached `ceiling`, and not `durable_ceiling`, a quicker local save takes the place of a durable one that isn't worth making, unless a local one has just failed.
+- **The save at a run's deadline,** which the rule against stalls sets. No local save takes its place either, so under a fixed time limit a figure can't keep a job stalled.
 - **The last save before an announced end,** even if your work would fit in the time left. It still replaces any local save after which the end would be near. If you'd rather race the end, withdraw the notice.
 
 ### What a wrong figure can cost
@@ -158,7 +159,7 @@ A figure can be wrong, so two saves are never spared:
 
 **Too small** a figure spares saves that you need. An interruption then costs all the work that they would have protected, which can be far more than the figure is out by. If the job above says 320m, the durable save that's due after 310m waits until the figure lapses at 321m. A machine loss in between costs over five hours, and the job pays for the save in the end anyway. A true figure takes the same risk until you finish, but there it saves you the 30m.
 
-A figure only spares a save that's longer than the figure, so if you leave it alone, it lapses within that much more work. **One that you keep renewing too low never lapses.** Then only the ceilings and a notice protect you, and the rule against stalls can't help, so a job whose machine never lasts until its ceiling may keep nothing. If in doubt, say more, or withdraw the figure.
+A figure only spares a save whose estimate is longer than the figure, so if you leave it alone and lose no work, it lapses within that much more work. **One that you keep renewing too low never lapses.** Then only the ceilings, a notice and the rule against stalls protect you, and that rule waits until several runs in a row have kept nothing. If in doubt, say more, or withdraw the figure.
 
 ## The rest
 | | |
@@ -232,7 +233,8 @@ Where it stops helping:
 - At either ceiling the advice is to save, whatever has been learned, and with any notice or figure. At the durable ceiling the save is durable, unless the latest save was a durable one that failed.
 - If unsaved work is at `ceiling` and the latest save failed, with no interruption since, the advice is for the other kind.
 - No save is advised that would protect nothing new.
-- Below the ceilings and with no notice, no save is advised whose estimate is more than the work left.
+- At a run's deadline the advice is to save, with any notice or figure. The save is durable, unless the latest save was a durable one that failed. When the deadline comes is only tested.
+- Below the ceilings, away from a deadline and with no notice, no save is advised whose estimate is more than the work left.
 - A notice brings the last save when described, and `should_stop()` is true just when described.
 - Of the saves that fall due, a figure spares or replaces just those described. Which saves fall due below the ceilings is only tested.
 
@@ -271,5 +273,5 @@ The last three rules are proved of model jobs, in proved.stet, that call the rea
 - That a damaged snapshot is refused, and that one from an earlier build reads back. An earlier build refuses this one's.
 - That the plan is good. It's compared with Young's and Daly's formulas, with a search of a grid, and with each number of local saves up to 59 under drawn ceilings. The advice is simulated against a schedule planned from the true rates, and against the fixed schedules above.
 - When saves other than the last are advised below the ceilings, and of which kind, including while one store is failing, and while the job makes saves of its own. Advice to save far too often would meet every proof.
-- That a stalled job with no figure gets moving and stays so, under drawn limits, steps and saves, and that jobs with random losses hardly pay for that.
+- That a stalled job gets moving and stays so, under drawn limits, steps, saves, guesses and figures, and that jobs with random losses hardly pay for that.
 - The demo.

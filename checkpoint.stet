@@ -217,16 +217,19 @@ pub fn Adviser.advise(self) -> Advice {
   }
 
   // A stalled job has no other way to get moving, so nothing that it says can put this save off.
-  claim if @experience.is_past_deadline() and not_durable > 0s {
+  claim if @is_at_deadline() {
     result == :save(:durable) or (result == :save(:local) and @ledger.failed_save == :durable)
   }
 
   claim if result == :save(:local) { @ledger.unsaved > 0s }
   claim if result == :save(:durable) { not_durable > 0s }
 
-  // Only a ceiling or a notice can bring a save that would outlast the work left.
+  // Only a ceiling, a deadline or a notice can bring a save that would outlast the work left.
   claim if result is :save(level) and not @is_worth(level) {
-    @ledger.unsaved >= @ceiling or not_durable >= @durable_ceiling or @time_left() is not none
+    @ledger.unsaved >= @ceiling
+      or not_durable >= @durable_ceiling
+      or @is_at_deadline()
+      or @time_left() is not none
   }
 
   // A notice brings the last save, and changes nothing else.
@@ -258,7 +261,7 @@ fn Adviser.spare(self, advice: Advice) -> Advice {
     advice == :save(:durable) and @is_worth(:local) and @ledger.untried >= @plan.interval
   }
 
-  claim if not is_spared or is_durable_needed {
+  claim if not is_spared or is_durable_needed or @is_at_deadline() {
     result == advice
   } else if is_local_wanted {
     result == :save(:local)
@@ -268,6 +271,9 @@ fn Adviser.spare(self, advice: Advice) -> Advice {
 
   :save(level) = advice else return advice
   if @is_worth_making(level) { return advice }
+
+  // The runs so far have neither finished the job nor kept any of it, whatever the figure says.
+  if @is_running_out_of_time() { return advice }
 
   // A figure may be wrong, so it doesn't lift a ceiling.
   if @is_at_a_ceiling() {
@@ -477,6 +483,10 @@ spec fn Adviser.is_near_after(self, wait: Duration) -> Bool {
   @countdown.notice is some(notice)
     and notice.time_left.micros() - wait.micros()
       < notice.margin.micros() + @estimates().durable_save.micros()
+}
+
+spec fn Adviser.is_at_deadline(self) -> Bool {
+  @experience.is_past_deadline() and @ledger.unsaved + @ledger.saved_locally > 0s
 }
 
 // The figure plus the useful work, as they were when it was given, in microseconds.

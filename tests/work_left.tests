@@ -155,15 +155,43 @@ test "a figure that's too small puts a save off until it lapses, and one too lar
   expect run_job(340m) == run_job(none)
 }
 
-test "a figure spares the early save of a job that has stalled" {
-  var adviser = Adviser.new(usual)
+// The next run's deadline is 45s in.
+fn stalled(settings: Settings) -> Adviser {
+  var adviser = Adviser.new(settings)
   run: List<Event> = [:worked(1m), :interrupted(:machine_loss), :recovered(1m)]
   for _ in 0..5 {
     for event in run { adviser.report(event) }
   }
 
+  adviser
+}
+
+test "no figure spares the save at a run's deadline, or puts a local one in its place" {
+  var adviser = stalled(each(usual, Settings { ceiling: 45s, durable_ceiling: 24h, guesses }))
   adviser.report(:worked(45s))
   expect adviser.advise() == :save(:durable)
+  adviser.set_work_left(each(4s, 1m))
+  expect adviser.advise() == :save(:durable)
+}
+
+test "a failed durable save before the deadline doesn't let a figure put that save off" {
+  var adviser = stalled(usual)
+  adviser.report(:save_unfinished(:durable, 1s))
+  adviser.report(:worked(45s))
+  adviser.set_work_left(4s)
+  expect adviser.advise() == :save(:local)
+  adviser.report(:saved(:local, 5s))
+  expect adviser.advise() == :save(:durable)
+}
+
+test "a figure spares saves before a run's deadline, and once its try is spent" {
+  var adviser = stalled(usual)
+  adviser.report(:worked(45s - 1us))
+  adviser.set_work_left(4s)
+  expect adviser.advise() == :keep_working
+
+  adviser.report(:save_unfinished(:durable, 1s))
+  adviser.report(:worked(1h))
   adviser.set_work_left(4s)
   expect adviser.advise() == :keep_working
 }

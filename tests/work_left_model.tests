@@ -1,5 +1,6 @@
 // Sets the adviser against a plain model of the rules for the work left, over drawn stories.
 import checkpoint { Advice, Adviser, Estimates, Event, Interruption, Level, Settings }
+import ../core/experience { Experience }
 
 // Small whole minutes, so that times often tie.
 type Minutes = Int where 0 <= it <= 4
@@ -20,6 +21,8 @@ data Model {
   settings: Settings,
   // It gets every report and notice but no figure, so it says which save is due.
   untold: Adviser,
+  // This is only asked for the run's deadline, which an Adviser doesn't show.
+  experience: Experience = Experience.new(),
   work_left: Duration? = none,
   worked_since_save: Duration = 0s,
   margin: Duration = 0s,
@@ -27,6 +30,7 @@ data Model {
 
 fn Model.report(edit self, event: Event) {
   lost = @untold.ledger.lost
+  @experience.learn(event, @untold.ledger, event is :interrupted(_) and @untold.should_stop())
   @untold.report(event)
   worked = if event is :worked(took) { took } else { 0s }
   @worked_since_save = if event is :worked(_) { @worked_since_save + worked } else { 0s }
@@ -40,7 +44,11 @@ fn Model.is_near(self, wait: Duration) -> Bool {
   @untold.time_left() is some(left) and left - wait < @margin + @untold.estimates().durable_save
 }
 
-// The ticket's rule alone, with no thought for ceilings or the last save.
+fn Model.is_at_deadline(self) -> Bool {
+  @experience.is_past_deadline() and @untold.ledger.at_risk(:machine_loss) > 0s
+}
+
+// The rule for sparing alone, with no thought for ceilings, deadlines or the last save.
 fn Model.wish(self) -> Advice {
   due = @untold.advise()
   left = @work_left else return due
@@ -62,7 +70,7 @@ fn Model.advise(self) -> Advice {
   ledger = @untold.ledger
   estimates = @untold.estimates()
   var advice = @wish()
-  if advice == due { return due }
+  if advice == due or @is_at_deadline() { return due }
 
   if ledger.at_risk(:machine_loss) >= @untold.durable_ceiling or @is_near(0s) { return due }
   if ledger.unsaved >= @untold.ceiling {
@@ -124,12 +132,15 @@ const guesses = Estimates {
   between_machine_losses: 20m,
 }
 
+const barren_run: List<Action> = [:work(4), :interrupt(:machine_loss), :recover(1)]
+
 // Few drawn stories would get as far as a durable save by themselves, so each may begin near one.
 const openings: List<List<Action>> = [
   [],
   [:give_figure(10), :work(4), :work(4)],
   [:work(4), :work(4), :work(4), :save(:local, 1), :give_figure(5), :work(3)],
   [:work(4), :work(4), :give_figure(3), :give_notice(8, 3)],
+  List.filled(5, barren_run).flat_map(run => copy run) + [:work(2), :give_figure(3)],
 ]
 
 test "whatever a job does, its figure and advice are the model's, and nothing else changes" (
