@@ -98,6 +98,36 @@ test "a figure that's renewed too low doesn't stall a job" {
   expect job.finishes_within(12)
 }
 
+test "a job whose work fits in its notice finishes, though a durable save wouldn't fit" {
+  var job = Job {
+    work: 15m,
+    limit: 20m,
+    figure: :once(15m),
+    durable_save: 30m,
+    margin: 1m,
+    adviser: guessing(5s, 30m),
+  }
+
+  expect job.finishes_within(1)
+  expect job.adviser.ledger.saving == 0s and job.adviser.ledger.elapsed == 15m
+}
+
+test "a last save that fits is still made, though the work would have fitted too" {
+  var job = Job {
+    work: 50m,
+    limit: 1h,
+    figure: :once(50m),
+    durable_save: 30m,
+    margin: 1m,
+    adviser: guessing(5s, 30m),
+  }
+
+  job.adviser.set_work_left(50m)
+  job.adviser.give_notice(1h, 1m)
+  job.work_and_save(1h)
+  expect job.adviser.ledger.saved_durably == 29m and job.adviser.should_stop()
+}
+
 type Minutes = Int where 10 <= it <= 600
 type Thousandths = Int where 10 <= it <= 1000
 

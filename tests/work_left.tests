@@ -253,3 +253,43 @@ test "a last save that's worth making still replaces a local one that isn't" {
   adviser.give_notice(30m, 2m)
   expect adviser.advise() == :save(:durable)
 }
+
+test "a job continues just while its work fits in the time left and a durable save doesn't" {
+  var adviser = after_figure(31m, [:worked(30m)])
+  notices: List<(Duration, Advice)> = [
+    (3m, :save(:durable)),
+    (2m + 59s, :keep_working),
+    (1m, :keep_working),
+    (59s, :save(:durable)),
+    (2m, :keep_working),
+  ]
+
+  for (time_left, advice) in notices {
+    adviser.give_notice(time_left, 30s)
+    expect adviser.advise() == advice
+  }
+
+  adviser.withdraw_work_left()
+  expect adviser.advise() == :save(:durable)
+}
+
+test "at a ceiling, a job whose work fits in the time left is advised as with no notice" {
+  (settings, advice) = each<(Settings, Advice)>(
+    (Settings { ceiling: 30m, guesses }, :save(:durable)),
+    (Settings { ceiling: 30m, durable_ceiling: 24h, guesses }, :save(:local)),
+  )
+
+  var adviser = after_figure(31m, [:worked(30m)], settings)
+  adviser.give_notice(2m + 59s, 30s)
+  expect adviser.advise() == advice
+}
+
+test "so is one that's at a run's deadline" {
+  var adviser = stalled(usual)
+  adviser.report(:worked(45s - 1us))
+  adviser.set_work_left(10s)
+  adviser.give_notice(15s, 1s)
+  expect adviser.advise() == :keep_working
+  adviser.report(:worked(1us))
+  expect adviser.advise() == :save(:durable)
+}
