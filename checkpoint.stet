@@ -232,6 +232,11 @@ pub fn Adviser.advise(self) -> Advice {
       or @time_left() is not none
   }
 
+  // If the work fits in the time left and a durable save doesn't, no save gets in the work's way.
+  claim if @fits_only_work() and result is :save(_) {
+    @ledger.unsaved >= @ceiling or not_durable >= @durable_ceiling or @is_at_deadline()
+  }
+
   // A notice brings the last save, and changes nothing else.
   spec otherwise = @spare(@planned_advice())
   spec replaced = if @is_worth(:durable) { @planned_advice() } else { otherwise }
@@ -483,6 +488,12 @@ spec fn Adviser.is_near_after(self, wait: Duration) -> Bool {
   @countdown.notice is some(notice)
     and notice.time_left.micros() - wait.micros()
       < notice.margin.micros() + @estimates().durable_save.micros()
+}
+
+spec fn Adviser.fits_only_work(self) -> Bool {
+  @work_left() is some(work)
+    and @countdown.notice is some(notice)
+    and work <= notice.time_left < @estimates().durable_save
 }
 
 spec fn Adviser.is_at_deadline(self) -> Bool {

@@ -167,3 +167,29 @@ test "under any limit that a step and a save fit in, work goes on being kept, wh
     expect job.adviser.ledger.saved_durably > kept
   }
 }
+
+test "with a true figure and notice, work that fits where no durable save does takes just one run" (
+  minutes: Minutes,
+  work_part: Thousandths,
+  steps: Minutes,
+  local_part: Thousandths,
+  excess: Quarters,
+  margin: Quarters,
+) {
+  limit = minutes * 1m
+  step = limit * work_part / 1000 / steps
+  local_save = limit * local_part / 1000
+  durable_save = limit + limit * excess / 4 + 1us
+  var job = Job {
+    work: step * steps,
+    limit,
+    figure: :once(step * steps),
+    step,
+    local_save,
+    durable_save,
+    margin: step * margin / 4,
+    adviser: guessing(local_save, durable_save),
+  }
+
+  expect job.finishes_within(1)
+}
