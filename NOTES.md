@@ -3,9 +3,6 @@
 ## Open questions
 - Should rule 14 cover a durable store that fails the deadline's one try in every run? Today it
   doesn't. The plan takes over after that try, and a figure may spare the plan's saves.
-- Should it spare me the last save before an announced end? Rule 11 needs that save, so today it
-  doesn't. That's so even if my work fits in the time left and the save seems not to, since the save
-  may beat its estimate. If it doesn't, I lose work that I could have finished.
 
 ## Rules that must always hold
 1. Useful work, lost work, saving and recovery add up exactly to the elapsed time.
@@ -69,7 +66,7 @@
   - It outlives an ordinary crash. A machine loss, a total loss or a planned stop ends it.
 - **The last save.** The end is near while the time left is less than the margin plus the estimate
   of a durable save. Any work with no durable save then gets one, even if it seems too long to fit
-  or one has just failed.
+  or one has just failed, unless I'm racing the end.
   - A durable save also takes the place of a local one after which the end would be near, or past.
   - The one exception to both is when unsaved work is at `ceiling` and the latest save was a durable
     one that failed. The advice is then to save locally.
@@ -92,8 +89,12 @@
     interval since my last save, finished or not. An interruption starts that interval again.
   - The save at a ceiling is never spared. If only `ceiling` is reached, a local save takes the
     place of a durable one that isn't worth making, provided it's quicker and hasn't just failed.
-  - The last save is never spared. It also takes the place of a local save that was to stand in for
-    a durable one. But if the end isn't near yet, and neither kind is worth making, I continue.
+  - The last save isn't spared for outlasting the work. It also takes the place of a local save that
+    was to stand in for a durable one. But if the end isn't near yet, and neither kind is worth
+    making, I continue.
+- **Racing the end.** While a figure stands, the work left is no more than the time left, and the
+  estimate of a durable save is more, I'm told to continue, even past a local save that's due. At a
+  ceiling or a run's deadline the advice is instead as with no notice. Stopping is as it always is.
 - The demo's time limit counts from the start of its process, and is for that run alone. If the demo
   overruns it, it still saves and stops as soon as it can.
 - Useful work is all work that hasn't been lost, saved or not, so an interruption can lower it.

@@ -89,7 +89,7 @@ fn main() {
 | `time_left()` | None if no notice stands. Every reported time counts it down, and the notice lapses once more is reported than was left. It outlives an ordinary crash, and is in the snapshot. A machine loss, a total loss or a planned stop ends it. |
 | `should_stop()` | True when the end is near, all useful work is saved durably, and some save has finished since the job last started or recovered. |
 
-**The end is near** while the time left is less than the margin plus the estimate of a durable save. Any work with no durable save then gets one, even if it seems too long to fit or one has just failed. A durable save also takes the place of a local one after which the end would be near. The one exception is that with unsaved work at `ceiling`, a local save gets its turn after a failed durable one. A notice changes no other advice.
+**The end is near** while the time left is less than the margin plus the estimate of a durable save. Any work with no durable save then gets one, even if it seems too long to fit or one has just failed, unless you're [racing the end](#when-youre-nearly-done). A durable save also takes the place of a local one after which the end would be near. The one exception is that with unsaved work at `ceiling`, a local save gets its turn after a failed durable one. A notice changes no other advice.
 
 **A planned stop** is an interruption that comes while `should_stop()` is true. The ledger books it and the recovery is measured, but the rates of failure and the rule against stalls ignore it, and any further interruption in its recovery. Any other interruption counts as usual. So once you've stopped, make the interruption your next report, and count the time that the machine had left as recovery.
 
@@ -152,7 +152,9 @@ fn main() {
 A figure can be wrong, so three saves are never spared:
 - **The save at a ceiling.** If you've only reached `ceiling`, and not `durable_ceiling`, a quicker local save takes the place of a durable one that isn't worth making, unless a local one has just failed.
 - **The save at a run's deadline,** which the rule against stalls sets. No local save takes its place either, so under a fixed time limit a figure can't keep a job stalled.
-- **The last save before an announced end,** even if your work would fit in the time left. It still replaces any local save after which the end would be near. If you'd rather race the end, withdraw the notice.
+- **A last save whose estimate fits in the time left,** even if your work would fit too. It still replaces any local save after which the end would be near. If you'd rather skip it, withdraw the notice.
+
+**Racing the end.** If the work left is no more than the time left, and the estimate of a durable save is more, the advice is to keep working, with no save of either kind. At a ceiling or a run's deadline, it's instead what it would be with no notice. If neither the work nor the save fits, you're still sent to the save.
 
 ### What a wrong figure can cost
 **Too large** a figure only costs you saves that you'd have made with none. The job above makes its 30m save after all if it says 340m.
@@ -235,7 +237,8 @@ Where it stops helping:
 - No save is advised that would protect nothing new.
 - At a run's deadline the advice is to save, with any notice or figure. The save is durable, unless the latest save was a durable one that failed. When the deadline comes is only tested.
 - Below the ceilings, away from a deadline and with no notice, no save is advised whose estimate is more than the work left.
-- A notice brings the last save when described, and `should_stop()` is true just when described.
+- While the job is racing the end, only a ceiling or a run's deadline brings a save, and it's the one that's due with no notice.
+- Otherwise a notice brings the last save when described, and `should_stop()` is true just when described.
 - Of the saves that fall due, a figure spares or replaces just those described. Which saves fall due below the ceilings is only tested.
 
 **A job that calls the adviser**

@@ -204,6 +204,8 @@ pub fn Adviser.should_stop(self) -> Bool {
 // Says what to do at this safe point. Asking changes nothing, and the job may save when it likes.
 pub fn Adviser.advise(self) -> Advice {
   spec not_durable = @ledger.unsaved + @ledger.saved_locally
+  spec must_save =
+    @ledger.unsaved >= @ceiling or not_durable >= @durable_ceiling or @is_at_deadline()
 
   claim if @ledger.unsaved >= @ceiling { result is :save(_) }
   claim if not_durable >= @durable_ceiling { result is :save(_) }
@@ -225,32 +227,34 @@ pub fn Adviser.advise(self) -> Advice {
   claim if result == :save(:durable) { not_durable > 0s }
 
   // Only a ceiling, a deadline or a notice can bring a save that would outlast the work left.
-  claim if result is :save(level) and not @is_worth(level) {
-    @ledger.unsaved >= @ceiling
-      or not_durable >= @durable_ceiling
-      or @is_at_deadline()
-      or @time_left() is not none
-  }
+  claim if result is :save(level) and not @is_worth(level) { must_save or @time_left() is not none }
 
   // If the work fits in the time left and a durable save doesn't, no save gets in the work's way.
-  claim if @fits_only_work() and result is :save(_) {
-    @ledger.unsaved >= @ceiling or not_durable >= @durable_ceiling or @is_at_deadline()
-  }
+  claim if @fits_only_work() and result is :save(_) { must_save }
 
-  // A notice brings the last save, and changes nothing else.
+  // Apart from that, a notice brings the last save, and changes nothing else.
   spec otherwise = @spare(@planned_advice())
   spec replaced = if @is_worth(:durable) { @planned_advice() } else { otherwise }
   spec is_locals_turn = @ledger.unsaved >= @ceiling and @ledger.failed_save == :durable
   spec is_last_save = (@is_near_after(0s) and not_durable > 0s)
     or (replaced == :save(:local) and @is_near_after(@estimates().local_save))
 
-  claim result == if is_last_save and not is_locals_turn { :save(:durable) } else { otherwise }
+  claim if @fits_only_work() {
+    result == if must_save { otherwise } else { :keep_working }
+  } else {
+    result == if is_last_save and not is_locals_turn { :save(:durable) } else { otherwise }
+  }
 
   planned = @planned_advice()
   advice = @spare(planned)
 
-  // A figure may be wrong, so it doesn't spare the last save. But it can spare the local save that
-  // the last one would have replaced, and then there's no need for either yet.
+  // It's too late for the last save, so the job's best hope is to finish.
+  if @is_racing_the_end() {
+    return if @is_at_a_ceiling() or @is_running_out_of_time() { advice } else { :keep_working }
+  }
+
+  // A figure may be wrong, so it doesn't spare a last save that fits. But it can spare the local
+  // save that the last one would have replaced, and then there's no need for either yet.
   instead_of = if advice == planned or @is_worth_making(:durable) { planned } else { advice }
   if @is_last_save_due(instead_of) { :save(:durable) } else { advice }
 }
@@ -299,6 +303,12 @@ fn Adviser.is_local_better_at_ceiling(self) -> Bool {
   @ledger.at_risk(:machine_loss) < @durable_ceiling
     and @ledger.failed_save != :local
     and @experience.save_time(:local, @guesses) < @experience.save_time(:durable, @guesses)
+}
+
+fn Adviser.is_racing_the_end(self) -> Bool {
+  time_left = @time_left() else return false
+  work_left = @work_left() else return false
+  work_left <= time_left < @experience.save_time(:durable, @guesses)
 }
 
 fn Adviser.is_last_save_due(self, instead_of: Advice) -> Bool {

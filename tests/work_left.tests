@@ -226,9 +226,10 @@ test "a local save that's no quicker doesn't stand in at a ceiling" {
   expect after_figure(20h + 10m, story, two_ceilings).advise() == :save(:durable)
 }
 
-test "no figure spares the last save, even one that seems too long to fit" {
-  var adviser = after_figure(1m + each(0s, 1m), [:worked(1m)])
-  adviser.give_notice(each(4m, 2m), 2m)
+test "no figure spares the last save if it fits, or if the work doesn't" {
+  (work_left, time_left) = each((0s, 4m), (1m, 4m), (2m + 1us, 2m))
+  var adviser = after_figure(1m + work_left, [:worked(1m)])
+  adviser.give_notice(time_left, 2m)
   expect adviser.advise() == :save(:durable)
   adviser.withdraw_notice()
   expect adviser.advise() == :keep_working

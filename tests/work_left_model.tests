@@ -69,6 +69,10 @@ fn Model.advise(self) -> Advice {
   due = @untold.advise()
   ledger = @untold.ledger
   estimates = @untold.estimates()
+  if @work_left is some(work) and @untold.time_left() is some(time) {
+    if work <= time and estimates.durable_save > time { return @advise_in_race() }
+  }
+
   var advice = @wish()
   if advice == due or @is_at_deadline() { return due }
 
@@ -89,6 +93,17 @@ fn Model.advise(self) -> Advice {
   }
 
   if advice == :save(:local) and @is_near(estimates.local_save) { :save(:durable) } else { advice }
+}
+
+fn Model.advise_in_race(self) -> Advice {
+  ledger = @untold.ledger
+  is_at_ceiling =
+    ledger.unsaved >= @untold.ceiling or ledger.at_risk(:machine_loss) >= @untold.durable_ceiling
+  if not is_at_ceiling and not @is_at_deadline() { return :keep_working }
+
+  var unwarned = copy self
+  unwarned.untold.withdraw_notice()
+  unwarned.advise()
 }
 
 fn report(event: Event, edit adviser: Adviser, edit model: Model) {
@@ -140,6 +155,7 @@ const openings: List<List<Action>> = [
   [:give_figure(10), :work(4), :work(4)],
   [:work(4), :work(4), :work(4), :save(:local, 1), :give_figure(5), :work(3)],
   [:work(4), :work(4), :give_figure(3), :give_notice(8, 3)],
+  [:work(2), :give_figure(2), :give_notice(3, 1)],
   List.filled(5, barren_run).flat_map(run => copy run) + [:work(2), :give_figure(3)],
 ]
 
