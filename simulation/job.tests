@@ -71,3 +71,28 @@ test "a ceiling that leaves time to save gets a job through a tight time limit" 
   job.run(:follow_advice, worlds.one_hour_queue, 2 * day)
   expect job.adviser.ledger.saved_durably > 12h
 }
+
+// The mean of eight seeds.
+fn percent_wasted(guesses: Estimates, world: Estimates, length: Duration) -> F64 {
+  var total = 0.0
+  for seed in 0..8 {
+    var job = Job.new(Settings { ceiling: day, guesses }, seed)
+    job.run(:follow_advice, world, length)
+    total += job.wasted_share()
+  }
+
+  100.0 * total / 8.0
+}
+
+test "a cautious guess for a local save doesn't waste most of a flaky machine's time" {
+  set_time_limit(120s)
+  expect percent_wasted(Estimates { local_save: 5m }, worlds.flaky_driver, 10 * day) < 22.0
+}
+
+test "trying local saves that are as slow as was guessed adds at most a tenth to the waste" {
+  set_time_limit(120s)
+  with_no_tries = 20.08  // This is the mean for these seeds if no local save is ever advised.
+  guesses = Estimates { local_save: 1h, durable_save: 3m }
+  world = Estimates { ..worlds.cluster, local_save: 1h }
+  expect percent_wasted(guesses, world, 50 * day) <= 1.1 * with_no_tries
+}
