@@ -44,3 +44,44 @@ test "one slow local save doesn't end them, even if a durable save beats the def
   for _ in 0..96 { job.run(15m) }
   expect job.local_saves > job.durable_saves and job.adviser.estimates().local_save == 20ms
 }
+
+// Why a job's local saves seem slow.
+type Doubt = guess | slow_save | hung_save | guess_and_slow_saves
+
+fn Doubt.adviser(self, slow: Duration, settings: Settings) -> Adviser {
+  var guesses = settings.guesses
+  if self is :guess | :guess_and_slow_saves { guesses.local_save = slow }
+  var adviser = Adviser.new(Settings { ..settings, guesses })
+  match self {
+    :guess => {}
+    :slow_save => adviser.report(:saved(:local, slow))
+    :hung_save => adviser.report(:save_unfinished(:local, slow))
+    :guess_and_slow_saves => for _ in 0..10 { adviser.report(:saved(:local, slow)) }
+  }
+
+  adviser
+}
+
+fn Job.wasted(self) -> Duration { @adviser.ledger.elapsed - @adviser.ledger.useful() }
+
+type Minutes = Int where 2 <= it <= 30
+
+// A durable save may be quicker than the default guess for a local one, or never get to finish.
+// With the low ceilings, every save that's planned is at a ceiling.
+test "whatever made local saves seem slow, they get measured again" (
+  doubt: Doubt,
+  slow: Minutes,
+  between_crashes: Minutes,
+) {
+  durable_save = each(500ms, 3m, 2h)
+  (ceiling, durable_ceiling) = each((24h, 24h), (2m, 2m), (1m, 24h))
+  settings = Settings { ceiling, durable_ceiling, guesses: Estimates { durable_save } }
+  adviser = doubt.adviser(slow * 1m, settings)
+  var job = Job { adviser, step: 1m, local_save: 20ms, durable_save }
+
+  patience = job.wasted() + 50 * (slow + between_crashes) * 1m
+  while job.adviser.estimates().local_save >= 1s {
+    expect job.wasted() < patience
+    job.run(between_crashes * 1m + 30s)
+  }
+}
