@@ -1,6 +1,10 @@
 # Notes
 
 ## Open questions
+- Should a notice give way to a trial of local saves? A trial whose estimate leaves no time for the
+  last save would break rule 11, so today it waits. If my guess for a local save fits in none of my
+  notices, it's never measured. Rule 12 now names this wait, since the last save would otherwise
+  replace the trial at every safe point.
 - Should rule 14 cover a durable store that fails the deadline's one try in every run? Today it
   doesn't. The plan takes over after that try, and a figure may spare the plan's saves.
 
@@ -33,11 +37,15 @@
 11. If I follow the advice and stop when told, an announced end costs me no work. That's provided
     the notice left time for a step and the save, no step outlasts my margin, no save fails or
     outlasts its estimate, and nothing else interrupts me.
-12. A notice changes no total. It changes no advice but the last save's, however often I renew it.
+12. A notice changes no total. It changes no advice but the last save's, however often I renew it,
+    except that it puts off a trial that the last save would replace.
 13. While a figure for the work left stands, it plus my useful work stays what it was when I gave
     it. Giving or withdrawing one changes no total.
 14. Under a fixed time limit with no crashes, a job that gets moving with no figure also gets moving
     with one, true or not. That takes it that only the limit keeps a save from finishing.
+15. No guess or earlier measurement rules out local saves for good, as long as my notices leave room
+    to try one. Where they really are slow, and I guessed that truly, trials add at most a tenth to
+    my waste.
 
 ## Other rules that a user would notice
 - By default only a durable save meets the ceiling, even where that stalls a job whose durable saves
@@ -107,7 +115,14 @@
   finishes.
 - A restart from the beginning after a crash is learned as a recovery from a durable save.
 - The plan never takes recovery from a local save to be slower than from a durable one.
-- Local save times are forgotten after 20 durable saves in a row, so that they get measured again.
+- Local save times are forgotten after 20 durable saves in a row, and the guess applies again.
+- **A trial** is a local save that's advised just to measure one. README.md says when it's due.
+  - Only finished durable saves count toward the 30, and only crashes that aren't in a recovery.
+    Once there are 30, the next local save to finish replaces the old times, trial or not.
+  - A trial may meet `ceiling`. It waits at the durable ceiling, at a run's deadline, while it isn't
+    worth making, and while the end would be near after it.
+  - Any local save starts the wait again, finished or not. So does a second interruption while the
+    trial is due, since I may have been killed in it. So does a snapshot from a build without trials.
 - The plan changes at every report but `:worked`, and on `restore`. A notice or a figure leaves it
   alone.
 - Below the ceilings, a failed save is followed by another after an interval of work, or sooner if

@@ -89,7 +89,7 @@ fn main() {
 | `time_left()` | None if no notice stands. Every reported time counts it down, and the notice lapses once more is reported than was left. It outlives an ordinary crash, and is in the snapshot. A machine loss, a total loss or a planned stop ends it. |
 | `should_stop()` | True when the end is near, all useful work is saved durably, and some save has finished since the job last started or recovered. |
 
-**The end is near** while the time left is less than the margin plus the estimate of a durable save. Any work with no durable save then gets one, even if it seems too long to fit or one has just failed, unless you're [racing the end](#when-youre-nearly-done). A durable save also takes the place of a local one after which the end would be near. The one exception is that with unsaved work at `ceiling`, a local save gets its turn after a failed durable one. A notice changes no other advice.
+**The end is near** while the time left is less than the margin plus the estimate of a durable save. Any work with no durable save then gets one, even if it seems too long to fit or one has just failed, unless you're [racing the end](#when-youre-nearly-done). A durable save also takes the place of a local one after which the end would be near. The one exception is that with unsaved work at `ceiling`, a local save gets its turn after a failed durable one. A notice changes no other advice, except that it can put off a [trial of local saves](#trials-of-local-saves).
 
 **A planned stop** is an interruption that comes while `should_stop()` is true. The ledger books it and the recovery is measured, but the rates of failure and the rule against stalls ignore it, and any further interruption in its recovery. Any other interruption counts as usual. So once you've stopped, make the interruption your next report, and count the time that the machine had left as recovery.
 
@@ -202,6 +202,17 @@ These are simulated, with a 5s local save, a 3m durable one, a 24h ceiling, the 
 - **A time limit that a durable save or a step takes much of.** The planned save starts too late to finish, so the first few runs keep nothing. The next section says what happens then.
 - **A job that meets few interruptions of one kind.** The default guesses are a crash every hour and a machine loss every day, and quiet time relaxes them only slowly. If you know that your machine is reliable, say so in `Settings.guesses`.
 
+### Trials of local saves
+If local saves seem too slow, the plan leaves them out, and a wrong guess would never be corrected. So the next safe point gets a local save, as a *trial*, once both of these have happened since the last one:
+- There have been 30 durable saves or crashes.
+- You've wasted 30 times what a trial could cost. That's the estimate of a local save, or the last one's time if that's longer, plus the most unsaved work that you had between your last two interruptions. Waste is all the time that isn't useful work.
+
+The trial's time replaces the old estimate. **How long it takes** depends on how much you're wasting. On the flaky driver, a guess of 5m is put right in about eight hours. A guess of 1h takes a job that wastes 5% of its time at least 25 days. Where local saves are as slow as you guessed, trials add at most a tenth to your waste, and usually a few hundredths.
+
+A trial waits while a durable save is needed for a ceiling or a deadline, and while a figure or a notice leaves no room for its estimate. So **don't guess a local save that's too long to fit in your notice,** or it will never be tried. If two interruptions come before a trial that's due, the wait starts again. Report a trial that's cut short as `:save_unfinished`, or it can cost more than that tenth.
+
+One slow save is often got over sooner, since after 20 durable saves in a row the estimate goes back to the guess.
+
 ### The rule against stalls
 A run lasts from one machine loss to the next, not counting planned stops. After four in a row with no durable save finished, the first durable save of each run is advised sooner, by a quarter for each further such run, until work is kept. It then stays that early, unless two runs show that there's room to spare. This needs no setting, and is in the snapshot. NOTES.md has the exact rule.
 
@@ -277,4 +288,5 @@ The last three rules are proved of model jobs, in proved.stet, that call the rea
 - That the plan is good. It's compared with Young's and Daly's formulas, with a search of a grid, and with each number of local saves up to 59 under drawn ceilings. The advice is simulated against a schedule planned from the true rates, and against the fixed schedules above.
 - When saves other than the last are advised below the ceilings, and of which kind, including while one store is failing, and while the job makes saves of its own. Advice to save far too often would meet every proof.
 - That a stalled job gets moving and stays so, under drawn limits, steps, saves, guesses and figures, and that jobs with random losses hardly pay for that.
+- That local saves get measured again, under drawn guesses, slow saves and ceilings, and that trials add at most a tenth to the waste, on the cluster and under time limits with drawn steps and saves.
 - The demo.

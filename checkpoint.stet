@@ -105,7 +105,7 @@ pub fn Adviser.report(edit self, event: Event) fails Refusal {
   before = @ledger
   is_planned_stop = event is :interrupted(_) and @should_stop()
   @ledger.record(event)
-  @experience.learn(event, before, is_planned_stop)
+  @experience.learn(event, before, @guesses, is_planned_stop)
   @countdown.record(event, is_planned_stop)
 
   // A figure that has lapsed is dropped, or lost work would bring it back.
@@ -331,12 +331,13 @@ fn Adviser.is_end_near(self, after: Duration = 0s) -> Bool {
   notice.time_left.micros() - after.micros() < notice.margin.micros() + durable_save.micros()
 }
 
-// The advice with no notice and no figure.
+// The save that's due, before a figure spares it or a notice brings the last one.
 fn Adviser.planned_advice(self) -> Advice {
   is_time_to_save = @is_at_a_ceiling()
     or @ledger.untried >= @plan.interval
     or @is_a_store_overdue()
     or @is_running_out_of_time()
+    or @is_time_for_trial()
 
   if is_time_to_save { :save(@next_level()) } else { :keep_working }
 }
@@ -363,6 +364,16 @@ fn Adviser.is_running_out_of_time(self) -> Bool {
   @experience.is_past_deadline() and @ledger.at_risk(:machine_loss) > 0s
 }
 
+// A trial stays due until it's made, so it waits while a figure would spare it or the last save
+// would replace it. Otherwise it would shut out durable saves, or bring one at every safe point.
+fn Adviser.is_time_for_trial(self) -> Bool {
+  @experience.is_trial_due(@guesses)
+    and @ledger.unsaved > 0s
+    and @ledger.at_risk(:machine_loss) < @durable_ceiling
+    and @is_worth_making(:local)
+    and not @is_end_near(after: @experience.save_time(:local, @guesses))
+}
+
 fn Adviser.next_level(self) -> Level {
   // One broken store mustn't leave the job with no saves at all, so the other gets a turn.
   if @ledger.failed_save == :durable and @ledger.unsaved > 0s { return :local }
@@ -371,6 +382,7 @@ fn Adviser.next_level(self) -> Level {
   }
 
   if @is_running_out_of_time() { return :durable }
+  if @is_time_for_trial() { return :local }
 
   // The durable save takes the place of whichever save is nearest to its planned time.
   due = min(@plan.durable_interval - @plan.interval / 2, @durable_ceiling)

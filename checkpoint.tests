@@ -392,6 +392,7 @@ test "a snapshot that an earlier build wrote still reads back" {
   ])
 
   adviser.replan()
+  adviser.experience = experience.without_trial(adviser.experience)
   snapshot = codec.from_hex(earlier_snapshot.replace("\n", "")) else panic("it's in hex")
   var restored = Adviser.restore(costly, snapshot)
   expect restored.ledger.failed_save == :durable and restored.ledger.untried == 1m
@@ -444,8 +445,29 @@ test "a snapshot that knows nothing of the work left still reads back" {
   story: List<Event> = [:worked(20m), :saved(:local, 5s), :worked(36m), :saved(:durable, 3m)]
   var adviser = adviser_after(costly, story)
   adviser.give_notice(55s, 2m)
+  adviser.experience = experience.without_trial(adviser.experience)
 
   hex = snapshot_from_before_figures.replace("\n", "")
   restored = Adviser.restore(costly, codec.from_hex(hex) else panic("it's in hex"))
   expect restored == adviser and restored.work_left() is none
+}
+
+// The last build with no trials of local saves wrote this one.
+const snapshot_from_before_trials = """
+  845f0dd861afb4f0f282a80cd13d01829d7b0aeb1b00a493d61b000e27078b7f1512233e514374757d53854ab676c2fb
+  e7d9f53df7819aaf408297172bbb1b00670476819aaf40819aaf40018242db3fee819aafea010095ba0a008297172bbb
+  1b00670476819aaf40008242db3fee819aafea010087930300819aaf400084fd180147894b1b4c0000e00082dd717b8e
+  1b005ed0b21b004bb6678bbe0c990e901a8c1cdb60aa8d38900f9144c1abe19ee9e0000000001b00670476e0001b001c
+  4e0e001b004bb6677ce59451
+  """
+
+test "a snapshot that knows nothing of trials still reads back" {
+  story: List<Event> = [:worked(20m), :saved(:local, 1m), :worked(9m), :saved(:durable, 3m)]
+  var adviser = adviser_after(costly, story)
+  adviser.give_notice(1h, 2m)
+  adviser.set_work_left(50m)
+  adviser.experience = experience.without_trial(adviser.experience)
+
+  hex = snapshot_from_before_trials.replace("\n", "")
+  expect Adviser.restore(costly, codec.from_hex(hex) else panic("it's in hex")) == adviser
 }

@@ -3,6 +3,7 @@ import bytes { Bytes }
 import ./events { Event, Interruption, Level }
 import ./ledger { Ledger }
 import ./stall { Stall }
+import ./trial { Trial }
 
 // Mean times. The defaults are the guesses for a job that knows nothing yet. They expect cheap
 // saves and frequent trouble, since that mistake is soon found out and loses no work.
@@ -36,8 +37,9 @@ pub fn Estimates.has_negative(self) -> Bool {
 // than the best. More would be slower to notice that things have changed.
 const samples_kept = 10
 
-// If local saves look too slow then none is advised, and so none is measured. One stall of the disk
-// could end them for good, so their times are forgotten after this many durable saves in a row.
+// If local saves look too slow then none is planned, and a trial can be a long time coming. So that
+// one stall of the disk is soon got over, their times are forgotten after this many durable saves
+// in a row.
 const local_times_expire_after = 20
 
 // The latest measurements of one thing, oldest first.
@@ -96,6 +98,7 @@ pub type Experience {
   stall: Stall = Stall.new(),
   // From a planned stop until the job has recovered, no interruption counts as a failure.
   is_in_planned_stop: Bool = false,
+  trial: Trial = Trial.new(),
 }
 
 pub Experience is Bytes
@@ -103,7 +106,13 @@ pub Experience is Bytes
 pub fn Experience.new() -> Experience { Experience {} }
 
 // `before` is the ledger as it stood when the event was reported.
-pub fn Experience.learn(edit self, event: Event, before: Ledger, is_planned_stop: Bool = false) {
+pub fn Experience.learn(
+  edit self,
+  event: Event,
+  before: Ledger,
+  guesses: Estimates,
+  is_planned_stop: Bool = false,
+) {
   if is_planned_stop { @is_in_planned_stop = true }
   if event is :recovered(_) { @is_in_planned_stop = false }
 
@@ -113,6 +122,7 @@ pub fn Experience.learn(edit self, event: Event, before: Ledger, is_planned_stop
   }
 
   if event is :saved(:local, _) | :save_unfinished(:local, _) { @durable_saves_in_a_row = 0 }
+  @learn_for_trial(event, before, guesses)
 
   match event {
     :worked(_) => {}
@@ -128,6 +138,17 @@ pub fn Experience.learn(edit self, event: Event, before: Ledger, is_planned_stop
     :recovery_unfinished(took) => @recovery_so_far += took
     :recovered(took) => @count_recovery(replace(edit @recovery_so_far, 0s) + took, before)
   }
+}
+
+fn Experience.learn_for_trial(edit self, event: Event, before: Ledger, guesses: Estimates) {
+  // Averaged with the old times, a trial would hardly move the estimate.
+  if event is :saved(:local, _) and @trial.is_stale() { @local_saves = SaveTimes {} }
+
+  if event is :interrupted(_) and before.recovering_from is none and @is_trial_due(guesses) {
+    @trial.count_miss()
+  }
+
+  @trial.record(event, before)
 }
 
 fn Experience.count_durable_save(edit self, took: Duration) {
@@ -168,6 +189,10 @@ fn Experience.count_recovery(edit self, took: Duration, before: Ledger) {
 
 // Whether earlier runs have shown that this one's first durable save can wait no longer.
 pub fn Experience.is_past_deadline(self) -> Bool { @stall.is_save_due(@machine_losses.open) }
+
+pub fn Experience.is_trial_due(self, guesses: Estimates) -> Bool {
+  @trial.is_stale() and @trial.is_paid_for(@save_time(:local, guesses))
+}
 
 pub fn Experience.save_time(self, level: Level, guesses: Estimates) -> Duration {
   match level {

@@ -1,7 +1,7 @@
 fn estimates_after(story: [Event]) -> Estimates {
   var experience = Experience.new(), ledger = Ledger.new()
   for event in story {
-    experience.learn(event, ledger)
+    experience.learn(event, ledger, Estimates {})
     ledger.record(event)
   }
 
@@ -98,7 +98,7 @@ test "a total loss teaches just what a machine loss would" (story: List<Event>) 
   var other_experience = Experience.new(), other_ledger = Ledger.new()
   for event in story {
     if ledger.refusal(event) is not none { continue }
-    experience.learn(event, ledger)
+    experience.learn(event, ledger, Estimates {})
     ledger.record(event)
 
     other_event: Event = if event == :interrupted(:total_loss) {
@@ -107,7 +107,7 @@ test "a total loss teaches just what a machine loss would" (story: List<Event>) 
       event
     }
 
-    other_experience.learn(other_event, other_ledger)
+    other_experience.learn(other_event, other_ledger, Estimates {})
     other_ledger.record(other_event)
     expect experience == other_experience
   }

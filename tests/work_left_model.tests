@@ -30,7 +30,8 @@ data Model {
 
 fn Model.report(edit self, event: Event) {
   lost = @untold.ledger.lost
-  @experience.learn(event, @untold.ledger, event is :interrupted(_) and @untold.should_stop())
+  is_planned_stop = event is :interrupted(_) and @untold.should_stop()
+  @experience.learn(event, @untold.ledger, @settings.guesses, is_planned_stop)
   @untold.report(event)
   worked = if event is :worked(took) { took } else { 0s }
   @worked_since_save = if event is :worked(_) { @worked_since_save + worked } else { 0s }
