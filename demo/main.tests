@@ -75,6 +75,28 @@ test "with its durable save gone, the job starts from the beginning and keeps it
   }
 }
 
+fn flip_last_bit(file: Path) {
+  var contents = io.read(file)
+  contents[contents.size - 1] ^= 1
+  io.save(file, contents)
+}
+
+test "a save with a flipped bit is passed over for the one before it" {
+  var (adviser, count) = start(here)
+  count.primes = 2
+  work_and_follow(:save(:durable), edit adviser, edit count)
+  durable = count
+  work_and_follow(:save(:local), edit adviser, edit count)
+
+  flip_last_bit(here.save_file(:local, 2s))
+  (adviser, count) = start(here)
+  expect count == durable and adviser.ledger.lost == 1s
+
+  flip_last_bit(here.save_file(:durable, 1s))
+  (adviser, count) = start(here)
+  expect count == Count {} and adviser.ledger.lost == 2s
+}
+
 test "a durable save that can't be read just now stops the job, and isn't given up" {
   var (adviser, count) = start(here)
   work_and_follow(:save(:durable), edit adviser, edit count)

@@ -44,3 +44,20 @@ run local durable
 [ $status = 0 ]
 grep -qx "1270607 primes below 20000000" out
 grep -qx "lost  *0s" out
+
+# Flips the lowest bit of a file's last byte.
+flip_last_bit() {
+  at=$(($(wc -c < "$1") - 1))
+  byte=$(od -An -tu1 -j $at "$1")
+  printf "\\$(printf %o $((byte ^ 1)))" | dd of="$1" bs=1 seek=$at conv=notrunc 2> /dev/null
+}
+
+# A run that was stopped finds its durable save damaged.
+rm -r local durable
+run local durable 1
+[ $status = 3 ]
+flip_last_bit durable/durable-count-*
+run local durable
+[ $status = 0 ]
+grep -q "damaged, so the job is starting from the beginning" log
+grep -qx "1270607 primes below 20000000" out
