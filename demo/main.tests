@@ -75,10 +75,28 @@ test "with its durable save gone, the job starts from the beginning and keeps it
   }
 }
 
-fn flip_last_bit(file: Path) {
+// The bits are counted back from the last byte's lowest, and around again.
+fn flip_bit(file: Path, bit: Size) {
   var contents = io.read(file)
-  contents[contents.size - 1] ^= 1
+  if contents.is_empty() { return }
+  contents[contents.size - 1 - bit / 8 % contents.size] ^= u8(1 << (bit % 8))
   io.save(file, contents)
+}
+
+test "a save reads back as it was written, and with any bit flipped it doesn't read" (
+  level: Level,
+  count: Count,
+) {
+  _ = start(here)
+  expect try_save(here, level, 1s, count)
+  file = here.save_file(level, 1s)
+  for bit in 0..8 * io.read(file).size {
+    flip_bit(file, bit)
+    expect read_save(file) is none
+    flip_bit(file, bit)
+  }
+
+  expect read_save(file) == count
 }
 
 test "a save with a flipped bit is passed over for the one before it" {
@@ -88,11 +106,11 @@ test "a save with a flipped bit is passed over for the one before it" {
   durable = count
   work_and_follow(:save(:local), edit adviser, edit count)
 
-  flip_last_bit(here.save_file(:local, 2s))
+  flip_bit(here.save_file(:local, 2s), 0)
   (adviser, count) = start(here)
   expect count == durable and adviser.ledger.lost == 1s
 
-  flip_last_bit(here.save_file(:durable, 1s))
+  flip_bit(here.save_file(:durable, 1s), 0)
   (adviser, count) = start(here)
   expect count == Count {} and adviser.ledger.lost == 2s
 }
@@ -156,7 +174,7 @@ test "whenever the job stops, it resumes with exactly the ledger's useful work" 
 }
 
 // What a job finds has become of a store's saves, when it's run again.
-type Fate = intact | removed | emptied | cut_short
+type Fate = intact | removed | emptied | cut_short | flipped(bit: u8)
 
 fn Fate.befall(self, level: Level) {
   for name in io.list_names(here.store(level)) {
@@ -170,6 +188,8 @@ fn Fate.befall(self, level: Level) {
         whole = io.read(file)
         io.save(file, whole.first_items(whole.size / 2))
       }
+      // A second flip could mend the save.
+      :flipped(bit) => if read_save(file) is not none { flip_bit(file, bit) }
     }
   }
 }
