@@ -46,6 +46,7 @@
 15. No guess or earlier measurement rules out local saves for good, as long as my notices leave room
     to try one. Where they really are slow, and I guessed that truly, trials add at most a tenth to
     my waste.
+16. The demo never resumes from a save with a flipped bit.
 
 ## Other rules that a user would notice
 - By default only a durable save meets the ceiling, even where that stalls a job whose durable saves
@@ -56,8 +57,9 @@
   recovery, which then goes on. A later interruption in that recovery brings nothing back.
 - Only crashes and machine losses have a rate. In all that the adviser learns, a total loss counts
   just as a machine loss would at that moment, so the two count once if they share a recovery.
-- The demo reports a total loss when the durable save that it must load is missing or can't be
-  decoded. Any other error in reading stops it, since the save may be fine.
+- The demo reports a total loss when the durable save that it must load is missing or damaged, and a
+  machine loss when the local one is. Any other error in reading stops it, since the save may be
+  fine. A save from a build without checksums counts as damaged.
 - **The rule against stalls.** A run is the time spent working and saving between two machine
   losses, and it's barren if no durable save finished in it. The fourth barren run since the last
   durable save, and each one after it, sets a deadline for the first durable save of every later

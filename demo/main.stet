@@ -3,6 +3,7 @@
 // save's file too. Given a time limit, it saves and stops just before that runs out.
 import bytes { Bytes }
 import checkpoint { Advice, Adviser, Estimates, Interruption, Ledger, Level, Settings }
+import crc
 import io
 
 const limit = 20_000_000
@@ -63,15 +64,25 @@ fn Folders.save_file(self, level: Level, work: Duration) -> Path {
   "{@store(level)}/{level}-count-{work.micros()}"
 }
 
-fn load<T: Bytes<bytes.Anywhere> + Owned>(file: Path) -> T {
-  bytes.try_decode<T>(io.read(file)) else fail Unreadable { file: "{file}" }
+// A damaged number still decodes, so each save ends with a checksum.
+fn encode_save(count: Count) -> List<u8> {
+  var saved = bytes.encode(count)
+  saved.put_le32(crc.crc32(0, saved))
+  saved
 }
 
-// This is none if the save is missing or can't be decoded. Any other error is passed on, since the
-// save may be fine.
+// This is none if the save is missing or damaged. Any other error is passed on, since the save may
+// be fine.
 fn read_save(file: Path) -> Count? {
   saved = io.read(file) catch io.Error { reason: :missing, .. } { return none }
-  bytes.try_decode<Count>(saved)
+  body = try saved.slice(0, saved.size - 4)
+  if saved.le32(body.size) != crc.crc32(0, body) { return none }
+  bytes.try_decode<Count>(body)
+}
+
+fn read_journal(folders: Folders) -> Journal {
+  file = folders.journal()
+  bytes.try_decode<Journal>(io.read(file)) else fail Unreadable { file: "{file}" }
 }
 
 fn write_journal(folders: Folders, adviser: Adviser) {
@@ -87,6 +98,11 @@ fn what_happened(folders: Folders, ledger: Ledger) -> Interruption {
   if saved is none { :machine_loss } else { :crash }
 }
 
+fn load_local_save(folders: Folders, ledger: Ledger) -> Count {
+  file = folders.save_file(:local, ledger.useful())
+  read_save(file) else fail Unreadable { file: "{file}" }
+}
+
 fn load_durable_save(folders: Folders, edit adviser: Adviser) -> Count {
   if read_save(folders.save_file(:durable, adviser.ledger.useful())) is some(count) { return count }
 
@@ -96,7 +112,7 @@ fn load_durable_save(folders: Folders, edit adviser: Adviser) -> Count {
 }
 
 fn resume(folders: Folders) -> (Adviser, Count) {
-  journal = load<Journal>(folders.journal())
+  journal = read_journal(folders)
   var adviser = Adviser.restore(settings, journal.snapshot)
   interruption = what_happened(folders, adviser.ledger)
   adviser.report(:interrupted(interruption))
@@ -105,7 +121,7 @@ fn resume(folders: Folders) -> (Adviser, Count) {
   adviser.withdraw_notice()
 
   count = match adviser.ledger.restart_point() {
-    :local_save => load<Count>(folders.save_file(:local, adviser.ledger.useful()))
+    :local_save => load_local_save(folders, adviser.ledger)
     :durable_save => load_durable_save(folders, edit adviser)
     :beginning => Count {}
   }
@@ -133,7 +149,7 @@ fn start(folders: Folders) -> (Adviser, Count) {
 }
 
 fn try_save(folders: Folders, level: Level, work: Duration, count: Count) -> Bool {
-  io.save(folders.save_file(level, work), bytes.encode(count), durable: level == :durable) catch e {
+  io.save(folders.save_file(level, work), encode_save(count), durable: level == :durable) catch e {
     Log.line("the {level} save failed: {e}")
     return false
   }
