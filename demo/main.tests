@@ -1,4 +1,4 @@
-import system { FakeDisk }
+import system { FakeDisk, FakeEnv, FsError }
 
 with Fs, Disk, FileInfo, FileControl = FakeDisk.new()
 
@@ -242,4 +242,51 @@ test "a run takes no limit from one that was killed" {
   work_and_follow(:keep_working, edit adviser, edit count)
   (adviser, count) = start(here)
   expect adviser.time_left() is none
+}
+
+// An output that takes this many bytes, and then fails.
+shared type ShortOutput { room: Size, reason: FsError, out: List<u8> = [], is_lost: Bool = false }
+
+fn ShortOutput.accept(edit self, data: [u8]) -> Bool {
+  @out.extend(data.first_items(@room - @out.size))
+  @is_lost = @is_lost or @out.size == @room
+  not @is_lost
+}
+
+ShortOutput is Console {
+  fn print(edit self, text: Str) { _ = @accept("{text}\n") }
+  fn line(edit self, text: LogLine) { _ = @accept("{text}\n") }
+}
+
+ShortOutput is Stdout {
+  fn write(edit self, data: [u8]) { _ = @accept(data) }
+
+  fn flush(edit self) -> Stdout.flush {
+    if @is_lost { :failed(@reason) } else { :done }
+  }
+
+  fn write_unbuffered(edit self, data: [u8], _more_ms: Int) -> Stdout.write_unbuffered {
+    if @accept(data) { :done } else { :failed(@reason) }
+  }
+}
+
+test "a finished job is forgotten just when all of its result has been written" (
+  room: u8,
+  is_disk_full: Bool,
+) with Env = FakeEnv { arguments: ["local", "durable"], trusts_arguments: true } {
+  finished = Count { next: limit, primes: 7 }
+  var (adviser, count) = start(here)
+  count = Count { ..finished, next: limit - 1 }
+  work_and_follow(:save(each(Level.all)), edit adviser, edit count)
+
+  reason: FsError = if is_disk_full { :full } else { :closed }
+  with Stdout, Console = ShortOutput { room, reason } {
+    status = main()
+    (adviser, count) = start(here)
+    if Stdout.is_lost {
+      expect count == finished and status != 0
+    } else {
+      expect count == Count {} and status == 0 and Stdout.out.starts_with("7 primes")
+    }
+  }
 }
