@@ -105,6 +105,7 @@
 - **Racing the end.** While a figure stands, the work left is no more than the time left, and the
   estimate of a durable save is more, I'm told to continue, even past a local save that's due. At a
   ceiling or a run's deadline the advice is instead as with no notice. Stopping is as it always is.
+- The demo exits with 1 if it can't write all of its result, and the next run prints all of it.
 - The demo's time limit counts from the start of its process, and is for that run alone. If the demo
   overruns it, it still saves and stops as soon as it can.
 - Useful work is all work that hasn't been lost, saved or not, so an interruption can lower it.

@@ -32,7 +32,7 @@ fn main() {
 ```
 
 Three programs use the package:
-- demo/main.stet is a real job to start from, with a clock and files. Build it with `stet build demo/main.stet -o tmp/demo`, run `tmp/demo tmp/local tmp/durable`, kill it, and run it again. Each save has a checksum. If the local save that it needs is missing or damaged, it goes back to its durable one. If that one is, it reports a total loss and starts from the beginning. A third argument is a time limit for that run, in whole seconds above zero. If there's still work to do as that nears, the demo saves, says so and exits with status 3, and the next run carries on.
+- demo/main.stet is a real job to start from, with a clock and files. Build it with `stet build demo/main.stet -o tmp/demo`, run `tmp/demo tmp/local tmp/durable`, kill it, and run it again. Each save has a checksum. If the local save that it needs is missing or damaged, it goes back to its durable one. If that one is, it reports a total loss and starts from the beginning. A third argument is a time limit for that run, in whole seconds above zero. If there's still work to do as that nears, the demo saves, says so and exits with status 3, and the next run carries on. Once it has written its result, the next run starts afresh. If it can't write it, it fails, and the next run resumes from the last save.
 - simulation/main.stet compares the advice with fixed schedules on four kinds of machine. Build it with `stet build simulation/main.stet -o tmp/simulation`, and run `tmp/simulation`.
 - simulation/contest.stet searches for the best fixed schedules, and prints the table under "How good the advice is". Run it with `test/contest.sh`.
 
@@ -289,4 +289,4 @@ The last three rules are proved of model jobs, in proved.stet, that call the rea
 - When saves other than the last are advised below the ceilings, and of which kind, including while one store is failing, and while the job makes saves of its own. Advice to save far too often would meet every proof.
 - That a stalled job gets moving and stays so, under drawn limits, steps, saves, guesses and figures, and that jobs with random losses hardly pay for that.
 - That local saves get measured again, under drawn guesses, slow saves and ceilings, and that trials add at most a tenth to the waste, on the cluster and under time limits with drawn steps and saves.
-- The demo, including that it notices any one flipped bit in a save.
+- The demo, including that it notices any one flipped bit in a save, and keeps a job whose result it couldn't write.

@@ -213,12 +213,17 @@ fn run_until(end: MonotonicTime?, folders: Folders, edit adviser: Adviser, edit 
   }
 }
 
-fn print_accounts(ledger: Ledger) {
-  Console.print("useful    {ledger.useful()}")
-  Console.print("lost      {ledger.lost}")
-  Console.print("saving    {ledger.saving}")
-  Console.print("recovery  {ledger.recovery}")
-  Console.print("elapsed   {ledger.elapsed}")
+// This fails if the result can't be written. A print that's lost would only show at the exit.
+fn write_result(count: Count, ledger: Ledger) {
+  io.write_stdout("""
+    {count.primes} primes below {limit}
+    useful    {ledger.useful()}
+    lost      {ledger.lost}
+    saving    {ledger.saving}
+    recovery  {ledger.recovery}
+    elapsed   {ledger.elapsed}
+
+    """)
 }
 
 const usage = "usage: demo LOCAL_FOLDER DURABLE_FOLDER [TIME_LIMIT_IN_SECONDS]"
@@ -240,8 +245,8 @@ fn main() -> u8 {
     return io.report(3, "stopping at {count.next} for the time limit, so run it again to carry on")
   }
 
-  Console.print("{count.primes} primes below {limit}")
-  print_accounts(adviser.ledger)
-  io.remove(folders.journal())  // The next run starts afresh.
+  // The next run starts afresh, but only once the result is out.
+  write_result(count, adviser.ledger)
+  io.remove(folders.journal())
   0
 }
