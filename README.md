@@ -50,6 +50,8 @@ Each time is the time since the previous report. The adviser reads no clock, so 
 | `:recovered(took)` | The job is ready to work again. Include the time that it was down. |
 | `:recovery_unfinished(took)` | Time was spent recovering, and the job isn't ready yet. |
 
+**A recovery isn't a safe point.** After an interruption, report `:recovered` before you follow any advice. `advise()` still answers during a recovery, but a save that's reported then is refused.
+
 A report fails if its time is negative, if it's work or a save during a recovery, if it's a recovery with no interruption, or if the total would pass a Duration's 36,000 years.
 
 ## When you know that the end is coming
