@@ -149,11 +149,11 @@ fn main() {
 | `withdraw_work_left()` | Ends the figure, at any time. |
 | `work_left()` | None if no figure stands. Reported work counts it down, and lost work is added back. Saving and recovering leave it alone. It stands at 0s, and lapses for good once you report more work than was left. It's in the snapshot. |
 
-**A save is worth making** only if its estimate is no more than the work left. If the one that's due isn't, the advice is to keep working. In place of a durable one you get a local one, if that's worth making and you've worked the plan's `interval` since your last save, finished or not, or your last interruption. The estimates, the plan and `should_stop()` take no account of a figure.
+**A save is worth making** only if its estimate is no more than the work left. If the one that's due isn't, the advice is to keep working. In place of a durable one you get a local one, if that's worth making and you've worked the plan's `interval` since your last save, finished or not, or your last interruption. A [trial of local saves](#trials-of-local-saves) waits until it's worth making. The estimates, the plan and `should_stop()` take no account of a figure.
 
 A figure can be wrong, so three saves are never spared:
 - **The save at a ceiling.** If you've only reached `ceiling`, and not `durable_ceiling`, a quicker local save takes the place of a durable one that isn't worth making, unless a local one has just failed.
-- **The save at a run's deadline,** which the rule against stalls sets. No local save takes its place either, so under a fixed time limit a figure can't keep a job stalled.
+- **The save at a run's deadline,** which the rule against stalls sets. No local save takes its place either. So under a fixed time limit, with no crashes and a store that works, a figure can't keep a job stalled. A job that has stalled gets this save even if its work would now fit in a run.
 - **A last save whose estimate fits in the time left,** even if your work would fit too. It still replaces any local save after which the end would be near. If you'd rather skip it, withdraw the notice.
 
 **Racing the end.** If the work left is no more than the time left, and the estimate of a durable save is more, the advice is to keep working, with no save of either kind. At a ceiling or a run's deadline, it's instead what it would be with no notice. If neither the work nor the save fits, you're still sent to the save.
@@ -209,7 +209,7 @@ If local saves seem too slow, the plan leaves them out, and a wrong guess would 
 - There have been 30 durable saves or crashes.
 - You've wasted 30 times what a trial could cost. That's the estimate of a local save, or the last one's time if that's longer, plus the most unsaved work that you had between your last two interruptions. Waste is all the time that isn't useful work.
 
-The trial's time replaces the old estimate. **How long it takes** depends on how much you're wasting. On the flaky driver, a guess of 5m is put right in about eight hours. A guess of 1h takes a job that wastes 5% of its time at least 25 days. Where local saves are as slow as you guessed, trials add at most a tenth to your waste, and usually a few hundredths.
+The trial's time replaces the old estimate. **How long it takes** depends on how much you're wasting. On the flaky driver, a guess of 5m is put right in about eight hours. A guess of 1h takes a job that wastes 5% of its time at least 25 days. Where local saves are as slow as you guessed, trials add at most a tenth to your waste, and usually two or three hundredths.
 
 A trial waits while a durable save is needed for a ceiling or a deadline, and while a figure or a notice leaves no room for its estimate. So **don't guess a local save that's too long to fit in your notice,** or it will never be tried. If two interruptions come before a trial that's due, the wait starts again. Report a trial that's cut short as `:save_unfinished`, or it can cost more than that tenth.
 
@@ -250,7 +250,7 @@ Where it stops helping:
 - No save is advised that would protect nothing new.
 - At a run's deadline the advice is to save, with any notice or figure. The save is durable, unless the latest save was a durable one that failed. When the deadline comes is only tested.
 - Below the ceilings, away from a deadline and with no notice, no save is advised whose estimate is more than the work left.
-- While the job is racing the end, only a ceiling or a run's deadline brings a save, and it's the one that's due with no notice.
+- While the job is racing the end, only a ceiling or a run's deadline brings a save. That it's the one you'd get with no notice is only tested.
 - Otherwise a notice brings the last save when described, and `should_stop()` is true just when described.
 - Of the saves that fall due, a figure spares or replaces just those described. Which saves fall due below the ceilings is only tested.
 

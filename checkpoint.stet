@@ -232,7 +232,7 @@ pub fn Adviser.advise(self) -> Advice {
   // If the work fits in the time left and a durable save doesn't, no save gets in the work's way.
   claim if @fits_only_work() and result is :save(_) { must_save }
 
-  // Apart from that, a notice brings the last save, and changes nothing else.
+  // Apart from that, a notice changes the save that's due only by bringing the last one.
   spec otherwise = @spare(@planned_advice())
   spec replaced = if @is_worth(:durable) { @planned_advice() } else { otherwise }
   spec is_locals_turn = @ledger.unsaved >= @ceiling and @ledger.failed_save == :durable
