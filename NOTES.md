@@ -125,7 +125,7 @@
   - A trial may meet `ceiling`. It waits at the durable ceiling, at a run's deadline, while it isn't
     worth making, and while the end would be near after it.
   - Any local save starts the wait again, finished or not. So does a second interruption while the
-    trial is due, since I may have been killed in it. So does a snapshot from a build without trials.
+    trial is due, since I may have been killed in it. An older build's snapshot starts it too.
 - The plan changes at every report but `:worked`, and on `restore`. A notice or a figure leaves it
   alone.
 - Below the ceilings, a failed save is followed by another after an interval of work, or sooner if
