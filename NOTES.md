@@ -1,13 +1,5 @@
 # Notes
 
-## Open questions
-- Should a notice give way to a trial of local saves? A trial whose estimate leaves no time for the
-  last save would break rule 11, so today it waits. If my guess for a local save fits in none of my
-  notices, it's never measured. Rule 12 now names this wait, since the last save would otherwise
-  replace the trial at every safe point.
-- Should rule 14 cover a durable store that fails the deadline's one try in every run? Today it
-  doesn't. The plan takes over after that try, and a figure may spare the plan's saves.
-
 ## Rules that must always hold
 1. Useful work, lost work, saving and recovery add up exactly to the elapsed time.
 2. A save that didn't finish protects nothing.
@@ -42,10 +34,11 @@
 13. While a figure for the work left stands, it plus my useful work stays what it was when I gave
     it. Giving or withdrawing one changes no total.
 14. Under a fixed time limit with no crashes, a job that gets moving with no figure also gets moving
-    with one, true or not. That takes it that only the limit keeps a save from finishing.
+    with one, true or not. That assumes a durable store that works, so that only the limit keeps a
+    save from finishing.
 15. No guess or earlier measurement rules out local saves for good, as long as my notices leave room
     to try one. Where they really are slow, and I guessed that truly, trials add at most a tenth to
-    my waste.
+    my waste, provided that I report a trial that's cut short.
 16. The demo never resumes from a save with a flipped bit.
 
 ## Other rules that a user would notice
