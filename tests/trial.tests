@@ -108,3 +108,46 @@ test "a trial that isn't worth making doesn't shut out a durable save that is" {
   adviser.set_work_left(19m)
   expect adviser.advise() == :save(:durable)
 }
+
+test "a run's deadline outranks a trial" {
+  var adviser = Adviser.new(usual)
+  barren_run: List<Event> = [:worked(1m), :interrupted(:machine_loss), :recovered(1m)]
+  for _ in 0..5 {
+    for event in barren_run { adviser.report(event) }
+  }
+
+  for _ in 0..30 {
+    adviser.report(:interrupted(:crash))
+    adviser.report(:recovered(1h))
+  }
+
+  adviser.report(:worked(44s))
+  expect adviser.advise() == :save(:local)
+  adviser.report(:worked(1s))
+  expect adviser.advise() == :save(:durable)
+}
+
+test "after 30 crashes, the next local save replaces the old times" {
+  (crashes, estimate) = each((29, 5m + 1s), (30, 2s))
+  var adviser = Adviser.new(usual)
+  adviser.report(:saved(:local, 10m))
+  for _ in 0..crashes {
+    adviser.report(:interrupted(:crash))
+    adviser.report(:recovered(1s))
+  }
+
+  adviser.report(:saved(:local, 2s))
+  expect adviser.estimates().local_save == estimate
+}
+
+test "a crash in a recovery doesn't count toward a trial" {
+  var adviser = Adviser.new(usual)
+  for _ in 0..29 { adviser.report(:saved(:durable, 1h)) }
+  loss: List<Event> = [:interrupted(:machine_loss), :interrupted(:crash), :recovered(1m)]
+  for event in loss + [:worked(1s)] { adviser.report(event) }
+  expect adviser.advise() == :keep_working
+
+  adviser.report(:saved(:durable, 1h))
+  adviser.report(:worked(1s))
+  expect adviser.advise() == :save(:local)
+}

@@ -294,3 +294,37 @@ test "so is one that's at a run's deadline" {
   adviser.report(:worked(1us))
   expect adviser.advise() == :save(:durable)
 }
+
+const reliable = Settings {
+  ceiling: 24h,
+  guesses: Estimates { ..guesses, between_crashes: 1_000_000h, between_machine_losses: 1_000_000h },
+}
+
+test "a job that races the end is told to stop as usual, and saves once its figure lapses" {
+  var adviser = Adviser.new(reliable)
+  adviser.report(:worked(10m))
+  adviser.report(:saved(:durable, 3m))
+  adviser.set_work_left(1m)
+  adviser.give_notice(2m, 30s)
+  expect adviser.advise() == :keep_working and adviser.should_stop()
+
+  adviser.report(:worked(30s))
+  expect adviser.advise() == :keep_working and not adviser.should_stop()
+  adviser.report(:worked(31s))
+  expect adviser.work_left() is none and adviser.advise() == :save(:durable)
+}
+
+test "a snapshot in a recovery keeps the figure, the notice and the recovery so far" {
+  var adviser = Adviser.new(reliable)
+  adviser.set_work_left(1h)
+  adviser.give_notice(2h, 1m)
+  story: List<Event> = [:worked(20m), :saved(:local, 5s), :worked(10m), :interrupted(:crash)]
+  for event in story + [:recovery_unfinished(2m)] { adviser.report(event) }
+
+  adviser = Adviser.restore(reliable, adviser.snapshot())
+  adviser.report(:recovered(1m))
+  ledger = adviser.ledger
+  expect ledger.useful() == 20m and ledger.lost == 10m and ledger.elapsed == 33m + 5s
+  expect adviser.work_left() == 40m and adviser.time_left() == 86m + 55s
+  expect adviser.estimates().local_recovery == 3m
+}
