@@ -31,6 +31,14 @@ fn main() {
 }
 ```
 
+It prints:
+
+```text
+restart from the local_save
+7080s useful, 120s lost, 226s saving
+15s recovering, 7441s in all
+```
+
 Three programs use the package:
 - demo/main.stet is a real job to start from, with a clock and files. Build it with `stet build demo/main.stet -o tmp/demo`, run `tmp/demo tmp/local tmp/durable`, kill it, and run it again. Each save has a checksum. If the local save that it needs is missing or damaged, it goes back to its durable one. If that one is, it reports a total loss and starts from the beginning. A third argument is a time limit for that run, in whole seconds above zero. If there's still work to do as that nears, the demo saves, says so and exits with status 3, and the next run carries on. Once it has written its result, the next run starts afresh. If it can't write it, it fails, and the next run resumes from the last save.
 - simulation/main.stet compares the advice with fixed schedules on four kinds of machine. Build it with `stet build simulation/main.stet -o tmp/simulation`, and run `tmp/simulation`.
@@ -82,6 +90,12 @@ fn main() {
   adviser.report(:recovered(10m))
   Console.print("{adviser.ledger.useful()} useful, {adviser.ledger.lost} lost")
 }
+```
+
+It prints:
+
+```text
+13380s useful, 0s lost
 ```
 
 | | |
@@ -141,6 +155,12 @@ fn main() {
   // Write the results here, somewhere durable. With no figure, this job takes 30m longer.
   Console.print("{adviser.ledger.elapsed} in all")
 }
+```
+
+It prints:
+
+```text
+20100s in all
 ```
 
 | | |
