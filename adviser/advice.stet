@@ -1,21 +1,12 @@
-// Tells a job whether to save, and when to stop.
+// Tells a job whether to save, and when to stop. `advise` ranks the rules, and the functions below
+// it give the details of each, in the same order.
 part of checkpoint
-
-// Says whether to stop now, with all work safe, and wait for the announced end. An interruption
-// that comes while this is true is a planned stop, and isn't learned from as a failure.
-pub fn Adviser.should_stop(self) -> Bool {
-  claim result
-    == (@is_near_after(0s) and @ledger.saved_durably == @ledger.useful() and @countdown.has_saved)
-
-  // Without the need for a save, one bad estimate could stop every run before it began.
-  @is_end_near() and @ledger.at_risk(:machine_loss) == 0s and @countdown.has_saved
-}
 
 // Says what to do at this safe point. Asking changes nothing, and the job may save when it likes.
 pub fn Adviser.advise(self) -> Advice {
   spec not_durable = @ledger.unsaved + @ledger.saved_locally
   spec must_save =
-    @ledger.unsaved >= @ceiling or not_durable >= @durable_ceiling or @is_at_deadline()
+    @ledger.unsaved >= @ceiling or not_durable >= @durable_ceiling or @needs_deadline_save()
 
   claim if @ledger.unsaved >= @ceiling { result is :save(_) }
   claim if not_durable >= @durable_ceiling { result is :save(_) }
@@ -28,8 +19,7 @@ pub fn Adviser.advise(self) -> Advice {
     result != :save(level)
   }
 
-  // A stalled job has no other way to get moving, so nothing that it says can put this save off.
-  claim if @is_at_deadline() {
+  claim if @needs_deadline_save() {
     result == :save(:durable) or (result == :save(:local) and @ledger.failed_save == :durable)
   }
 
@@ -39,122 +29,117 @@ pub fn Adviser.advise(self) -> Advice {
   // Only a ceiling, a deadline or a notice can bring a save that would outlast the work left.
   claim if result is :save(level) and not @is_worth(level) { must_save or @time_left() is not none }
 
-  // If the work fits in the time left and a durable save doesn't, no save gets in the work's way.
-  claim if @fits_only_work() and result is :save(_) { must_save }
-
-  // Apart from that, a notice changes the save that's due only by bringing the last one.
-  spec otherwise = @spare(@planned_advice())
-  spec replaced = if @is_worth(:durable) { @planned_advice() } else { otherwise }
-  spec is_locals_turn = @ledger.unsaved >= @ceiling and @ledger.failed_save == :durable
-  spec is_last_save = (@is_near_after(0s) and not_durable > 0s)
-    or (replaced == :save(:local) and @is_near_after(@estimates().local_save))
-
+  // This is exactly what a figure and a notice do to the save that's due.
   claim if @fits_only_work() {
-    result == if must_save { otherwise } else { :keep_working }
+    result == if must_save { @advice_after_sparing() } else { :keep_working }
   } else {
-    result == if is_last_save and not is_locals_turn { :save(:durable) } else { otherwise }
+    result == if @gets_last_save() { :save(:durable) } else { @advice_after_sparing() }
   }
 
-  planned = @planned_advice()
-  advice = @spare(planned)
+  // The first rule that applies decides.
 
-  // It's too late for the last save, so the job's best hope is to finish.
-  if @is_racing_the_end() {
-    return if @is_at_a_ceiling() or @is_running_out_of_time() { advice } else { :keep_working }
-  }
+  // 1. A run's deadline. A stalled job has no other way to get moving, so nothing can put this off.
+  if @is_at_deadline() { return @required_save(@level_at_deadline()) }
 
-  // A figure may be wrong, so it doesn't spare a last save that fits. But it can spare the local
-  // save that the last one would have replaced, and then there's no need for either yet.
-  instead_of = if advice == planned or @is_worth_making(:durable) { planned } else { advice }
-  if @is_last_save_due(instead_of) { :save(:durable) } else { advice }
+  // 2. A ceiling. Nothing can put this off either, but a trial or a figure may make it local.
+  if @is_at_a_ceiling() { return @required_save(@level_at_ceiling()) }
+
+  // 3. Racing the end. It's too late for the last save, so the job's best hope is to finish.
+  if @is_racing_the_end() { return :keep_working }
+
+  // 4. The last save before an announced end. A figure may be wrong, so it doesn't spare this.
+  if @is_last_save_due() { return :save(:durable) }
+
+  // 5. A trial of local saves, if the figure and the notice leave room for it.
+  if @is_time_for_trial() { return :save(:local) }
+
+  // 6. The plan, whose save a figure may spare.
+  if @is_planned_save_due() { @planned_save() } else { :keep_working }
 }
 
-// Returns the advice, or what to do instead if it's for a save that would outlast the work left.
-fn Adviser.spare(self, advice: Advice) -> Advice {
-  spec is_spared = advice is :save(due) and not @is_worth(due)
-  spec is_durable_needed = @ledger.unsaved + @ledger.saved_locally >= @durable_ceiling
-  spec is_local_quicker = @estimates().local_save < @estimates().durable_save
-  spec is_local_wanted = if @ledger.unsaved >= @ceiling {
-    is_local_quicker and @ledger.failed_save != :local
-  } else {
-    advice == :save(:durable) and @is_worth(:local) and @ledger.untried >= @plan.interval
-  }
+// Says whether to stop now, with all work safe, and wait for the announced end. An interruption
+// that comes while this is true is a planned stop, and isn't learned from as a failure.
+pub fn Adviser.should_stop(self) -> Bool {
+  claim result
+    == (@is_near_after(0s) and @ledger.saved_durably == @ledger.useful() and @countdown.has_saved)
 
-  claim if not is_spared or is_durable_needed or @is_at_deadline() {
-    result == advice
-  } else if is_local_wanted {
-    result == :save(:local)
-  } else {
-    result == if @ledger.unsaved >= @ceiling { advice } else { :keep_working }
-  }
-
-  :save(level) = advice else return advice
-  if @is_worth_making(level) { return advice }
-
-  // The runs so far have neither finished the job nor kept any of it, whatever the figure says.
-  if @is_running_out_of_time() { return advice }
-
-  // A figure may be wrong, so it doesn't lift a ceiling.
-  if @is_at_a_ceiling() {
-    return if @is_local_better_at_ceiling() { :save(:local) } else { advice }
-  }
-
-  // The durable save stays due, so without the interval every safe point would get a local one.
-  is_local_due = @is_worth_making(:local) and @ledger.untried >= @plan.interval
-  if is_local_due { :save(:local) } else { :keep_working }
+  // Without the need for a save, one bad estimate could stop every run before it began.
+  @is_end_near() and @ledger.at_risk(:machine_loss) == 0s and @countdown.has_saved
 }
 
-fn Adviser.is_worth_making(self, level: Level) -> Bool {
-  work_left = @work_left() else return true
-  @experience.save_time(level, @guesses) <= work_left
+fn Adviser.is_at_deadline(self) -> Bool {
+  @experience.is_at_deadline() and @ledger.at_risk(:machine_loss) > 0s
 }
 
-fn Adviser.is_local_better_at_ceiling(self) -> Bool {
-  @ledger.at_risk(:machine_loss) < @durable_ceiling
-    and @ledger.failed_save != :local
-    and @experience.save_time(:local, @guesses) < @experience.save_time(:durable, @guesses)
-}
-
-fn Adviser.is_racing_the_end(self) -> Bool {
-  time_left = @time_left() else return false
-  work_left = @work_left() else return false
-  work_left <= time_left < @experience.save_time(:durable, @guesses)
-}
-
-fn Adviser.is_last_save_due(self, instead_of: Advice) -> Bool {
-  if @countdown.notice is none or @ledger.at_risk(:machine_loss) == 0s { return false }
-
-  // The durable store may be down, and then only a local save can meet the ceiling.
-  if @ledger.unsaved >= @ceiling and @ledger.failed_save == :durable { return false }
-
-  @is_end_near()
-    or (instead_of == :save(:local)
-      and @is_end_near(after: @experience.save_time(:local, @guesses)))
-}
-
-// Whether one more step could leave too little time for a durable save.
-fn Adviser.is_end_near(self, after: Duration = 0s) -> Bool {
-  notice = @countdown.notice else return false
-  durable_save = @experience.save_time(:durable, @guesses)
-
-  // This is in microseconds because a sum of Durations could be clamped.
-  notice.time_left.micros() - after.micros() < notice.margin.micros() + durable_save.micros()
-}
-
-// The save that's due, before a figure spares it or a notice brings the last one.
-fn Adviser.planned_advice(self) -> Advice {
-  is_time_to_save = @is_at_a_ceiling()
-    or @ledger.untried >= @plan.interval
-    or @is_a_store_overdue()
-    or @is_running_out_of_time()
-    or @is_time_for_trial()
-
-  if is_time_to_save { :save(@next_level()) } else { :keep_working }
+fn Adviser.level_at_deadline(self) -> Level {
+  if @is_local_stores_turn() { :local } else { :durable }
 }
 
 // This looks at no estimate, so no run of good luck can put it off.
 fn Adviser.is_at_a_ceiling(self) -> Bool {
   @ledger.at_risk(:crash) >= @ceiling or @ledger.at_risk(:machine_loss) >= @durable_ceiling
+}
+
+fn Adviser.level_at_ceiling(self) -> Level {
+  can_local_meet_it =
+    @ledger.at_risk(:machine_loss) < @durable_ceiling and @ledger.failed_save != :local
+
+  if can_local_meet_it and (@is_time_for_trial() or @does_figure_favor_local()) { return :local }
+  @planned_level()
+}
+
+fn Adviser.does_figure_favor_local(self) -> Bool {
+  not @is_worth_making(:durable) and @save_time(:local) < @save_time(:durable)
+}
+
+// The save for a deadline or a ceiling, which is of this level unless the last save replaces it.
+fn Adviser.required_save(self, level: Level) -> Advice {
+  // There's no time for a last save, so the notice is ignored.
+  if @is_racing_the_end() { return :save(level) }
+
+  // The durable store may be down, and then only a local save can meet the ceiling.
+  if @ledger.unsaved >= @ceiling and @ledger.failed_save == :durable { return :save(level) }
+
+  :save(if @is_last_save_due() { :durable } else { @level_that_fits_notice(level) })
+}
+
+fn Adviser.is_racing_the_end(self) -> Bool {
+  time_left = @time_left() else return false
+  work_left = @work_left() else return false
+  work_left <= time_left < @save_time(:durable)
+}
+
+fn Adviser.is_last_save_due(self) -> Bool { @is_end_near() and @ledger.at_risk(:machine_loss) > 0s }
+
+// A local save after which the end would be near gives way to the last save.
+fn Adviser.level_that_fits_notice(self, level: Level) -> Level {
+  if level == :local and @has_time_for_local_save() { :local } else { :durable }
+}
+
+fn Adviser.has_time_for_local_save(self) -> Bool {
+  @countdown.notice is none or not @is_end_near(after: @save_time(:local))
+}
+
+// Whether one more step could leave too little time for a durable save.
+fn Adviser.is_end_near(self, after: Duration = 0s) -> Bool {
+  notice = @countdown.notice else return false
+
+  // This is in microseconds because a sum of Durations could be clamped.
+  notice.time_left.micros() - after.micros()
+    < notice.margin.micros() + @save_time(:durable).micros()
+}
+
+// A trial stays due until it's made, so it waits while a figure would spare it or the last save
+// would replace it. Otherwise it would shut out durable saves, or bring one at every safe point.
+fn Adviser.is_time_for_trial(self) -> Bool {
+  @experience.is_trial_due(@guesses)
+    and @ledger.unsaved > 0s
+    and @is_worth_making(:local)
+    and @has_time_for_local_save()
+}
+
+fn Adviser.is_planned_save_due(self) -> Bool {
+  @ledger.untried >= @plan.interval or @is_a_store_overdue()
 }
 
 // Any save restarts the interval. So if the job keeps making its own in one store, whether or not
@@ -170,31 +155,43 @@ fn Adviser.is_a_store_overdue(self) -> Bool {
   }
 }
 
-fn Adviser.is_running_out_of_time(self) -> Bool {
-  @experience.is_past_deadline() and @ledger.at_risk(:machine_loss) > 0s
-}
+// The save that the plan has made due, or what to do instead if it would outlast the work left.
+fn Adviser.planned_save(self) -> Advice {
+  planned = @planned_level()
 
-// A trial stays due until it's made, so it waits while a figure would spare it or the last save
-// would replace it. Otherwise it would shut out durable saves, or bring one at every safe point.
-fn Adviser.is_time_for_trial(self) -> Bool {
-  @experience.is_trial_due(@guesses)
-    and @ledger.unsaved > 0s
-    and @ledger.at_risk(:machine_loss) < @durable_ceiling
-    and @is_worth_making(:local)
-    and not @is_end_near(after: @experience.save_time(:local, @guesses))
-}
-
-fn Adviser.next_level(self) -> Level {
-  // One broken store mustn't leave the job with no saves at all, so the other gets a turn.
-  if @ledger.failed_save == :durable and @ledger.unsaved > 0s { return :local }
-  if @ledger.failed_save == :local and @ledger.unsaved >= @plan.fallback_interval {
-    return :durable
+  // If the last save replaces a local one, it's enough that either of them is worth making.
+  level = @level_that_fits_notice(planned)
+  if @is_worth_making(planned) or (level != planned and @is_worth_making(level)) {
+    return :save(level)
   }
 
-  if @is_running_out_of_time() { return :durable }
-  if @is_time_for_trial() { return :local }
+  // A local save stands in for a durable one that's spared. That one stays due, so without the
+  // interval every safe point would get a local one.
+  is_local_due = @ledger.untried >= @plan.interval and @is_worth_making(:local)
+  if is_local_due { :save(@level_that_fits_notice(:local)) } else { :keep_working }
+}
+
+fn Adviser.planned_level(self) -> Level {
+  if @is_local_stores_turn() { return :local }
+  if @is_durable_stores_turn() { return :durable }
 
   // The durable save takes the place of whichever save is nearest to its planned time.
   due = min(@plan.durable_interval - @plan.interval / 2, @durable_ceiling)
   if @ledger.at_risk(:machine_loss) >= due { :durable } else { :local }
 }
+
+// One broken store mustn't leave the job with no saves at all, so the other gets a turn.
+fn Adviser.is_local_stores_turn(self) -> Bool {
+  @ledger.failed_save == :durable and @ledger.unsaved > 0s
+}
+
+fn Adviser.is_durable_stores_turn(self) -> Bool {
+  @ledger.failed_save == :local and @ledger.unsaved >= @plan.fallback_interval
+}
+
+fn Adviser.is_worth_making(self, level: Level) -> Bool {
+  work_left = @work_left() else return true
+  @save_time(level) <= work_left
+}
+
+fn Adviser.save_time(self, level: Level) -> Duration { @experience.save_time(level, @guesses) }

@@ -188,7 +188,7 @@ fn Experience.count_recovery(edit self, took: Duration, before: Ledger) {
 }
 
 // Whether earlier runs have shown that this one's first durable save can wait no longer.
-pub fn Experience.is_past_deadline(self) -> Bool { @stall.is_save_due(@machine_losses.open) }
+pub fn Experience.is_at_deadline(self) -> Bool { @stall.is_at_deadline(@machine_losses.open) }
 
 pub fn Experience.is_trial_due(self, guesses: Estimates) -> Bool {
   @trial.is_stale() and @trial.is_paid_for(@save_time(:local, guesses))

@@ -24,8 +24,8 @@ pub Stall is Bytes
 
 pub fn Stall.new() -> Stall { Stall {} }
 
-// `running` is the length of the run so far.
-pub fn Stall.is_save_due(self, running: Duration) -> Bool {
+// Whether the run has reached its deadline, and still has its try. `running` is its length so far.
+pub fn Stall.is_at_deadline(self, running: Duration) -> Bool {
   @is_barren and not @has_tried and @deadline is some(deadline) and running >= deadline
 }
 
@@ -35,7 +35,7 @@ pub fn Stall.count_durable_save(edit self) {
 }
 
 pub fn Stall.count_unfinished_durable_save(edit self, running: Duration) {
-  if @is_save_due(running) { @has_tried = true }
+  if @is_at_deadline(running) { @has_tried = true }
 }
 
 // `earlier` has the lengths of the latest runs before this one, oldest first.

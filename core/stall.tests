@@ -38,9 +38,9 @@ test "the deadline rises only as far as two runs have shown room for" {
 test "a run's try isn't spent before its deadline, and the next run gets another" {
   var stall = stall_after(barren(4))
   stall.count_unfinished_durable_save(44m)
-  expect not stall.is_save_due(45m - 1us) and stall.is_save_due(45m)
+  expect not stall.is_at_deadline(45m - 1us) and stall.is_at_deadline(45m)
   stall.count_unfinished_durable_save(46m)
-  expect not stall.is_save_due(50m)
+  expect not stall.is_at_deadline(50m)
   stall.end_run(1h, [1h], 30m)
-  expect stall.is_save_due(50m)
+  expect stall.is_at_deadline(50m)
 }

@@ -46,7 +46,7 @@ fn Model.is_near(self, wait: Duration) -> Bool {
 }
 
 fn Model.is_at_deadline(self) -> Bool {
-  @experience.is_past_deadline() and @untold.ledger.at_risk(:machine_loss) > 0s
+  @experience.is_at_deadline() and @untold.ledger.at_risk(:machine_loss) > 0s
 }
 
 // The rule for sparing alone, with no thought for ceilings, deadlines or the last save.
