@@ -1,4 +1,6 @@
 // Learns how long saves and recoveries take, and how often each kind of interruption comes.
+part local_times
+
 import bytes { Bytes }
 import ./events { Event, Interruption, Level }
 import ./ledger { Ledger }
@@ -36,11 +38,6 @@ pub fn Estimates.has_negative(self) -> Bool {
 // Ten samples put an interval within about a sixth of the best one, which wastes only about 1% more
 // than the best. More would be slower to notice that things have changed.
 const samples_kept = 10
-
-// If local saves look too slow then none is planned, and a trial can be a long time coming. So that
-// one stall of the disk is soon got over, their times are forgotten after this many durable saves
-// in a row.
-const local_times_expire_after = 20
 
 // The latest measurements of one thing, oldest first.
 data Recent { samples: List<Duration> = [] }
@@ -88,6 +85,7 @@ fn SaveTimes.mean(self, guess: Duration) -> Duration {
 pub type Experience {
   local_saves: SaveTimes = SaveTimes {},
   durable_saves: SaveTimes = SaveTimes {},
+  // This and `trial` are kept by local_times.stet.
   durable_saves_in_a_row: Int where 0 <= it < local_times_expire_after = 0,
   crashes: Gaps = Gaps {},
   machine_losses: Gaps = Gaps {},
@@ -121,13 +119,16 @@ pub fn Experience.learn(
     @machine_losses.open += event.duration()
   }
 
-  if event is :saved(:local, _) | :save_unfinished(:local, _) { @durable_saves_in_a_row = 0 }
-  @learn_for_trial(event, before, guesses)
+  // This comes before the event's own time is added, so that a new local time is kept.
+  @drop_stale_local_times(event, before, guesses)
 
   match event {
     :worked(_) => {}
     :saved(:local, took) => @local_saves.add_finished(took)
-    :saved(:durable, took) => @count_durable_save(took)
+    :saved(:durable, took) => {
+      @durable_saves.add_finished(took)
+      @stall.count_durable_save()
+    }
     :save_unfinished(:local, took) => @local_saves.add_unfinished(took)
     :save_unfinished(:durable, took) => {
       @durable_saves.add_unfinished(took)
@@ -138,24 +139,6 @@ pub fn Experience.learn(
     :recovery_unfinished(took) => @recovery_so_far += took
     :recovered(took) => @count_recovery(replace(edit @recovery_so_far, 0s) + took, before)
   }
-}
-
-fn Experience.learn_for_trial(edit self, event: Event, before: Ledger, guesses: Estimates) {
-  // Averaged with the old times, a trial would hardly move the estimate.
-  if event is :saved(:local, _) and @trial.is_stale() { @local_saves = SaveTimes {} }
-
-  if event is :interrupted(_) and before.recovering_from is none and @is_trial_due(guesses) {
-    @trial.count_miss()
-  }
-
-  @trial.record(event, before)
-}
-
-fn Experience.count_durable_save(edit self, took: Duration) {
-  @durable_saves.add_finished(took)
-  @stall.count_durable_save()
-  @durable_saves_in_a_row = (@durable_saves_in_a_row + 1) % local_times_expire_after
-  if @durable_saves_in_a_row == 0 { @local_saves = SaveTimes {} }
 }
 
 // An interruption during recovery counts only if it's worse than the one being recovered from.
@@ -189,10 +172,6 @@ fn Experience.count_recovery(edit self, took: Duration, before: Ledger) {
 
 // Whether earlier runs have shown that this one's first durable save can wait no longer.
 pub fn Experience.is_at_deadline(self) -> Bool { @stall.is_at_deadline(@machine_losses.open) }
-
-pub fn Experience.is_trial_due(self, guesses: Estimates) -> Bool {
-  @trial.is_stale() and @trial.is_paid_for(@save_time(:local, guesses))
-}
 
 pub fn Experience.save_time(self, level: Level, guesses: Estimates) -> Duration {
   match level {

@@ -6,13 +6,13 @@
 import bytes { Bytes }
 
 // Jobs with random losses have a few barren runs in a row too, but seldom this many long ones.
-const patience = 4
+const strikes_before_deadline = 4
 
 pub type Stall {
   // Whether the machine has been lost since the last durable save.
   is_barren: Bool = false,
   // The runs that have counted toward a stall since that save.
-  strikes: Int where 0 <= it <= patience = 0,
+  strikes: Int where 0 <= it <= strikes_before_deadline = 0,
   // How far into a run its first durable save is due, or none if the job has never stalled.
   deadline: Duration? = none,
   // Whether this run has had its try. Below the ceilings it gets just one, so that a store that's
@@ -53,8 +53,8 @@ pub fn Stall.end_run(edit self, length: Duration, earlier: [Duration], durable_s
 }
 
 fn Stall.tighten(edit self, length: Duration) {
-  @strikes = min(@strikes + 1, patience)
-  if @strikes == patience {
+  @strikes = min(@strikes + 1, strikes_before_deadline)
+  if @strikes == strikes_before_deadline {
     @deadline = three_quarters(min(@deadline else length, length))
   }
 }

@@ -1,13 +1,15 @@
-// Decides when to try a local save that the plan leaves out, just to measure it.
-//
-// Local saves that seem too slow are never planned, so nothing else would correct a cautious guess.
-// They may really be slow, so a trial waits until it's a small part of what the job wastes anyway.
+// Keeps count of the wait for a trial, which is a local save that's advised just to measure one.
+// local_times.stet says why there are trials, and how they fit with forgetting old times.
 import bytes { Bytes }
 import ./events { Event }
 import ./ledger { Ledger }
 
-// A trial that goes unreported is advised twice, so it can cost two parts in this many.
-const patience = 30
+// A trial waits for this many occasions on which a local save might have helped.
+const occasions_before_trial = 30
+
+// It also waits until the job has wasted this many times what the trial could cost. One that goes
+// unreported is advised twice, so trials can add two parts in this many to the waste.
+const waste_per_trial_cost = 30
 
 pub type Trial {
   wait: Wait = Wait {},
@@ -21,7 +23,7 @@ pub type Trial {
 // What has happened since the last local save.
 data Wait {
   // Durable saves and crashes, which are the costs that local saves can cut.
-  occasions: Int where 0 <= it <= patience = 0,
+  occasions: Int where 0 <= it <= occasions_before_trial = 0,
   wasted: Duration = 0s,
   // Whether the job has been interrupted while the trial was due.
   was_missed: Bool = false,
@@ -32,34 +34,44 @@ pub Trial is Bytes
 pub fn Trial.new() -> Trial { Trial {} }
 
 // Whether local saves have been left out for so long that their times may be out of date.
-pub fn Trial.is_stale(self) -> Bool { @wait.occasions == patience }
+pub fn Trial.is_stale(self) -> Bool { @wait.occasions == occasions_before_trial }
 
 // A trial costs its own time. It also delays the saves after it, and under a time limit that can
 // cost the run its last stretch of work.
 pub fn Trial.is_paid_for(self, estimate: Duration) -> Bool {
-  @wait.wasted >= (max(estimate, @last_save) + @earlier_stretch) * patience
+  @wait.wasted >= (max(estimate, @last_save) + @earlier_stretch) * waste_per_trial_cost
 }
 
-// `before` is the ledger as it stood when the event was reported.
-pub fn Trial.record(edit self, event: Event, before: Ledger) {
+// `before` is the ledger as it stood when the event was reported, and `interrupts_trial` says
+// whether the event is an interruption that came while the trial was due.
+pub fn Trial.record(edit self, event: Event, before: Ledger, interrupts_trial: Bool) {
   match event {
     :worked(took) => @stretch = max(@stretch, before.unsaved + took)
     :saved(:local, took) | :save_unfinished(:local, took) => (@wait, @last_save) = (Wait {}, took)
-    :interrupted(:crash) => @wait.wasted += before.at_risk(:crash)
-    :interrupted(:machine_loss | :total_loss) => @wait.wasted += before.at_risk(:machine_loss)
-    :saved(:durable, _) | :save_unfinished(:durable, _) | :recovered(_) | :recovery_unfinished(_) =>
-      @wait.wasted += event.duration()
-  }
+    :saved(:durable, took) => {
+      @wait.count_occasion()
+      @wait.wasted += took
+    }
+    :save_unfinished(:durable, took) | :recovered(took) | :recovery_unfinished(took) =>
+      @wait.wasted += took
+    :interrupted(kind) => {
+      if before.recovering_from is none {
+        // A miss can start the wait again, and this interruption then counts toward the new one.
+        // So the miss comes first.
+        if interrupts_trial { @wait.count_miss() }
+        if kind == :crash { @wait.count_occasion() }
+        @earlier_stretch = replace(edit @stretch, 0s)
+      }
 
-  if before.recovering_from is not none { return }
-  if event is :interrupted(_) { @earlier_stretch = replace(edit @stretch, 0s) }
-  if event is :saved(:durable, _) | :interrupted(:crash) {
-    @wait.occasions = min(@wait.occasions + 1, patience)
+      @wait.wasted += before.at_risk(if kind == :crash { :crash } else { :machine_loss })
+    }
   }
 }
 
+fn Wait.count_occasion(edit self) { @occasions = min(@occasions + 1, occasions_before_trial) }
+
 // A job that's killed during a trial may never report it, and mustn't be sent back to it for ever.
 // The first interruption is let off, since it may have come before any safe point.
-pub fn Trial.count_miss(edit self) {
-  if @wait.was_missed { @wait = Wait {} } else { @wait.was_missed = true }
+fn Wait.count_miss(edit self) {
+  if @was_missed { self = Wait {} } else { @was_missed = true }
 }
