@@ -1,10 +1,5 @@
 import codec
-
-fn adviser_after(settings: Settings, story: [Event]) -> Adviser {
-  var adviser = Adviser.new(settings)
-  for event in story { adviser.report(event) }
-  adviser
-}
+import ./tests/helpers/advisers { adviser_after, repeated, report_all }
 
 // Follows the advice, with a safe point every minute and saves that cost what was guessed. Returns
 // each save that was tried and the minute that it came after. Those at the `broken` level all fail.
@@ -228,7 +223,7 @@ test "whatever else a job does, neither store is left out for long" (habits: Lis
     adviser.report(:worked(1m))
 
     habit = habits[minute % habits.size]
-    for event in habit.events() { adviser.report(event) }
+    report_all(habit.events(), edit adviser)
     match habit {
       :nothing => {}
       :save_locally => (saved, offered_locally) = (progress, progress)
@@ -303,7 +298,7 @@ test "however a stalled job's early save ends, the plan takes over" {
     [:save_unfinished(:durable, 1m), :interrupted(:crash), :recovered(1s)],
   )
 
-  for event in ending { adviser.report(event) }
+  report_all(ending, edit adviser)
   expect saves_in(3, edit adviser).is_empty()
 }
 
@@ -359,11 +354,7 @@ test "a snapshot stays under a kilobyte, however much has happened" {
     :recovered(age),
   ]
 
-  var adviser = Adviser.new(costly)
-  for _ in 0..50 {
-    for event in round { adviser.report(event) }
-  }
-
+  var adviser = adviser_after(costly, repeated(50, round))
   adviser.give_notice(age, age)
   adviser.set_work_left(age)
   expect adviser.snapshot().size < 1000

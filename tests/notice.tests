@@ -1,5 +1,6 @@
 // What a notice of the end does, in small cases that can be worked out by hand.
-import checkpoint { Adviser, Estimates, Event, Interruption, Level, Settings }
+import checkpoint { Advice, Adviser, Estimates, Event, Interruption, Level, Settings }
+import ./helpers/advisers { adviser_after }
 
 const guesses = Estimates {
   local_save: 5s,
@@ -11,15 +12,8 @@ const guesses = Estimates {
 const usual = Settings { ceiling: 24h, guesses }
 const margin = 2m
 
-fn after_notice(time_left: Duration, story: [Event], settings: Settings = usual) -> Adviser {
-  var adviser = Adviser.new(settings)
-  adviser.give_notice(time_left, margin)
-  for event in story { adviser.report(event) }
-  adviser
-}
-
 test "a refused notice leaves the earlier one, and a machine loss ends it" {
-  var adviser = after_notice(60m, [])
+  var adviser = adviser_after(usual, [], notice: (60m, margin))
   expect adviser.give_notice(-1s, margin) fails :negative_time
   expect adviser.give_notice(30m, -1us) fails :negative_time
   expect adviser.time_left() == 60m
@@ -32,20 +26,24 @@ test "a refused notice leaves the earlier one, and a machine loss ends it" {
 
 test "a notice replaces the earlier one, and takes no time" {
   time_left = each(0s, 10m, 2h)
-  var adviser = after_notice(60m, [:worked(1m)])
+  var adviser = adviser_after(usual, [:worked(1m)], notice: (60m, margin))
   adviser.give_notice(time_left, 0s)
   expect adviser.time_left() == time_left and adviser.ledger.elapsed == 1m
 }
 
 test "every reported time counts a notice down, until it's more than was left" {
-  var adviser = after_notice(21m, [
-    :worked(1m),
-    :saved(:local, 2m),
-    :save_unfinished(:durable, 3m),
-    :interrupted(:crash),
-    :recovery_unfinished(4m),
-    :recovered(5m),
-  ])
+  var adviser = adviser_after(
+    usual,
+    [
+      :worked(1m),
+      :saved(:local, 2m),
+      :save_unfinished(:durable, 3m),
+      :interrupted(:crash),
+      :recovery_unfinished(4m),
+      :recovered(5m),
+    ],
+    notice: (21m, margin),
+  )
 
   expect adviser.report(:recovered(1m)) fails :not_interrupted
   expect adviser.time_left() == 6m
@@ -56,7 +54,7 @@ test "every reported time counts a notice down, until it's more than was left" {
 }
 
 test "during a recovery, a notice can be withdrawn but not given" {
-  var adviser = after_notice(60m, [:interrupted(:crash)])
+  var adviser = adviser_after(usual, [:interrupted(:crash)], notice: (60m, margin))
   expect adviser.give_notice(30m, margin) fails :still_recovering
   expect adviser.time_left() == 60m
   adviser.withdraw_notice()
@@ -64,25 +62,33 @@ test "during a recovery, a notice can be withdrawn but not given" {
 }
 
 test "a notice is in the snapshot" {
-  snapshot = after_notice(60m, [:worked(20m)]).snapshot()
+  snapshot = adviser_after(usual, [:worked(20m)], notice: (60m, margin)).snapshot()
   expect Adviser.restore(usual, snapshot).time_left() == 40m
 }
 
 test "the last save is due once less is left than the margin and a durable save" {
-  expect after_notice(60m, [:worked(55m)]).advise() == :keep_working
-  expect after_notice(60m, [:worked(55m + 1us)]).advise() == :save(:durable)
-  expect after_notice(60m, [:worked(60m)]).advise() == :save(:durable)
-  expect after_notice(60m, [:worked(60m + 1us)]).advise() == :keep_working
+  (worked, advice) = each<(Duration, Advice)>(
+    (55m, :keep_working),
+    (55m + 1us, :save(:durable)),
+    (60m, :save(:durable)),
+    (60m + 1us, :keep_working),
+  )
+
+  expect adviser_after(usual, [:worked(worked)], notice: (60m, margin)).advise() == advice
 }
 
 test "the last save goes by the measured time of a durable save" {
-  expect after_notice(60m, [:saved(:durable, 10m), :worked(38m)]).advise() == :keep_working
-  expect after_notice(60m, [:saved(:durable, 10m), :worked(39m)]).advise() == :save(:durable)
+  (worked, advice) = each<(Duration, Advice)>((38m, :keep_working), (39m, :save(:durable)))
+  adviser = adviser_after(usual, [:saved(:durable, 10m), :worked(worked)], notice: (60m, margin))
+  expect adviser.advise() == advice
 }
 
 test "after a crash the last save is still due, and it's tried again if it fails" {
-  var adviser =
-    after_notice(60m, [:worked(30m), :saved(:local, 5s), :worked(10m), :interrupted(:crash)])
+  var adviser = adviser_after(
+    usual,
+    [:worked(30m), :saved(:local, 5s), :worked(10m), :interrupted(:crash)],
+    notice: (60m, margin),
+  )
 
   expect adviser.give_notice(60m, margin) fails :still_recovering
   adviser.report(:recovered(16m))
@@ -99,17 +105,20 @@ test "after a crash the last save is still due, and it's tried again if it fails
 const low_ceiling = Settings { ceiling: 10m, durable_ceiling: 24h, guesses }
 
 test "a local save that would bring the end near gives way to the last save" {
-  expect after_notice(15m + 5s, [:worked(10m)], low_ceiling).advise() == :save(:local)
-  expect after_notice(15m + 4s, [:worked(10m)], low_ceiling).advise() == :save(:durable)
-  expect after_notice(14m + 4s, [:worked(9m)], low_ceiling).advise() == :keep_working
+  (time_left, worked, advice) = each<(Duration, Duration, Advice)>(
+    (15m + 5s, 10m, :save(:local)),
+    (15m + 4s, 10m, :save(:durable)),
+    (14m + 4s, 9m, :keep_working),
+  )
+
+  adviser = adviser_after(low_ceiling, [:worked(worked)], notice: (time_left, margin))
+  expect adviser.advise() == advice
 }
 
 test "so does a local save that would outlast the notice" {
   // Local saves are too slow to be planned, but one gets its turn when a durable save fails.
   settings = Settings { ceiling: 24h, guesses: Estimates { local_save: 1h, durable_save: 3m } }
-  var adviser = Adviser.new(settings)
-  adviser.report(:save_unfinished(:durable, 1s))
-  adviser.report(:worked(2h))
+  var adviser = adviser_after(settings, [:save_unfinished(:durable, 1s), :worked(2h)])
   expect adviser.advise() == :save(:local)
   adviser.give_notice(30m, margin)
   expect adviser.advise() == :save(:durable)
@@ -117,7 +126,7 @@ test "so does a local save that would outlast the notice" {
 
 test "at the ceiling, a local save gets its turn after a failed durable one, however near the end" {
   story: List<Event> = [:worked(10m), :save_unfinished(:durable, 1s)]
-  var adviser = after_notice(each(11m, 15m + 5s), story, low_ceiling)
+  var adviser = adviser_after(low_ceiling, story, notice: (each(11m, 15m + 5s), margin))
   expect adviser.advise() == :save(:local)
   adviser.report(:saved(:local, 5s))
   expect adviser.advise() == :save(:durable)
@@ -132,20 +141,20 @@ test "the durable ceiling alone doesn't give a local save that turn" {
   ]
 
   settings = Settings { ceiling: 10m, guesses }
-  expect after_notice(1h, story, settings).advise() == :save(:local)
-  expect after_notice(11m, story, settings).advise() == :save(:durable)
+  expect adviser_after(settings, story, notice: (1h, margin)).advise() == :save(:local)
+  expect adviser_after(settings, story, notice: (11m, margin)).advise() == :save(:durable)
 }
 
 test "the longest times that can be given don't confuse the last save" {
   forever = (1 << 60) * 1us
-  var adviser = after_notice(forever, [:worked(1m)])
+  var adviser = adviser_after(usual, [:worked(1m)], notice: (forever, margin))
   expect adviser.advise() == :keep_working
   adviser.give_notice(each(0s, forever), forever)
   expect adviser.advise() == :save(:durable)
 }
 
 test "a job that saves and stops when told loses nothing, and its machine seems no less reliable" {
-  var adviser = after_notice(60m, [:worked(55m)])
+  var adviser = adviser_after(usual, [:worked(55m)], notice: (60m, margin))
   expect adviser.advise() == :keep_working and adviser.time_left() == 5m
   adviser.report(:worked(1m))
   expect adviser.advise() == :save(:durable) and not adviser.should_stop()
@@ -163,7 +172,7 @@ test "a job that saves and stops when told loses nothing, and its machine seems 
 }
 
 test "a job isn't told to stop before its first save, or once the notice is withdrawn" {
-  var adviser = after_notice(2m, [])
+  var adviser = adviser_after(usual, [], notice: (2m, margin))
   expect adviser.advise() == :keep_working and not adviser.should_stop()
   adviser.report(:worked(1m))
   expect adviser.advise() == :save(:durable)
@@ -177,9 +186,8 @@ test "a job isn't told to stop before its first save, or once the notice is with
 }
 
 test "each run needs a save of its own before it's told to stop, even one from before the notice" {
-  var adviser = Adviser.new(usual)
   story: List<Event> = [:worked(1m), :saved(:durable, 3m), :interrupted(:crash), :recovered(1m)]
-  for event in story { adviser.report(event) }
+  var adviser = adviser_after(usual, story)
   adviser.give_notice(1m, margin)
   adviser.report(:save_unfinished(:durable, 1s))
   expect not adviser.should_stop()
@@ -193,7 +201,7 @@ test "each run needs a save of its own before it's told to stop, even one from b
 const last_save: List<Event> = [:worked(56m), :saved(:durable, 3m)]
 
 test "no interruption in a planned stop counts toward a rate, but the next one does" {
-  var adviser = after_notice(60m, last_save)
+  var adviser = adviser_after(usual, last_save, notice: (60m, margin))
   adviser.report(:interrupted(each(Interruption.all)))
   expect adviser.time_left() is none and not adviser.should_stop()
 
@@ -211,18 +219,18 @@ test "no interruption in a planned stop counts toward a rate, but the next one d
 
 test "a total loss in a planned stop still costs all of the work" {
   stop: List<Event> = [:interrupted(:crash), :interrupted(:total_loss), :recovered(7m)]
-  adviser = after_notice(60m, last_save + stop)
+  adviser = adviser_after(usual, last_save + stop, notice: (60m, margin))
   expect adviser.ledger.lost == 56m and adviser.estimates().machine_recovery == 7m
 }
 
 test "a warning that's too short to save in doesn't excuse the loss" {
   story: List<Event> = [:worked(1m), :save_unfinished(:durable, 1m), :interrupted(:machine_loss)]
-  expect after_notice(2m, story).estimates().between_machine_losses == 2m
+  expect adviser_after(usual, story, notice: (2m, margin)).estimates().between_machine_losses == 2m
 }
 
 test "a job whose crash leaves nothing to save is told to stop if its recovery nears the end" {
   story: List<Event> = [:worked(20m), :saved(:durable, 3m), :worked(7m), :interrupted(:crash)]
-  var adviser = after_notice(60m, story)
+  var adviser = adviser_after(usual, story, notice: (60m, margin))
   expect not adviser.should_stop()
   adviser.report(:recovery_unfinished(28m))
   expect adviser.should_stop()

@@ -1,5 +1,6 @@
 // When a trial of local saves is advised, in small cases that can be worked out by hand.
 import checkpoint { Adviser, Estimates, Event, Interruption, Settings }
+import ./helpers/advisers { adviser_after, repeated, report_all }
 
 // Only a ceiling or a trial gives this job a reason to save.
 const guesses = Estimates {
@@ -12,10 +13,7 @@ const guesses = Estimates {
 const usual = Settings { ceiling: 24h, guesses }
 
 fn after_saves(count: Size, took: Duration, settings: Settings = usual) -> Adviser {
-  var adviser = Adviser.new(settings)
-  for _ in 0..count { adviser.report(:saved(:durable, took)) }
-  adviser.report(:worked(1m))
-  adviser
+  adviser_after(settings, repeated(count, [:saved(:durable, took)]) + [:worked(1m)])
 }
 
 test "a trial takes 30 durable saves, and waste of 30 times a local save" {
@@ -34,9 +32,8 @@ test "a crash counts as a durable save does, but a machine loss doesn't" {
 }
 
 test "after an interruption, the waste has to cover the longest stretch of work before it too" {
-  var adviser = Adviser.new(usual)
   story: List<Event> = [:worked(2m), :worked(3m), :saved(:durable, 10m), :worked(1m)]
-  for event in story + [:interrupted(:machine_loss), :recovered(9m)] { adviser.report(event) }
+  var adviser = adviser_after(usual, story + [:interrupted(:machine_loss), :recovered(9m)])
 
   // That has wasted 20m of the 450m.
   for _ in 0..42 { adviser.report(:saved(:durable, 10m)) }
@@ -110,17 +107,9 @@ test "a trial that isn't worth making doesn't shut out a durable save that is" {
 }
 
 test "a run's deadline outranks a trial" {
-  var adviser = Adviser.new(usual)
-  barren_run: List<Event> = [:worked(1m), :interrupted(:machine_loss), :recovered(1m)]
-  for _ in 0..5 {
-    for event in barren_run { adviser.report(event) }
-  }
-
-  for _ in 0..30 {
-    adviser.report(:interrupted(:crash))
-    adviser.report(:recovered(1h))
-  }
-
+  barren_runs = repeated(5, [:worked(1m), :interrupted(:machine_loss), :recovered(1m)])
+  crashes = repeated(30, [:interrupted(:crash), :recovered(1h)])
+  var adviser = adviser_after(usual, barren_runs + crashes)
   adviser.report(:worked(44s))
   expect adviser.advise() == :save(:local)
   adviser.report(:worked(1s))
@@ -129,22 +118,16 @@ test "a run's deadline outranks a trial" {
 
 test "after 30 crashes, the next local save replaces the old times" {
   (crashes, estimate) = each((29, 5m + 1s), (30, 2s))
-  var adviser = Adviser.new(usual)
-  adviser.report(:saved(:local, 10m))
-  for _ in 0..crashes {
-    adviser.report(:interrupted(:crash))
-    adviser.report(:recovered(1s))
-  }
-
+  var adviser = adviser_after(usual, [:saved(:local, 10m)])
+  report_all(repeated(crashes, [:interrupted(:crash), :recovered(1s)]), edit adviser)
   adviser.report(:saved(:local, 2s))
   expect adviser.estimates().local_save == estimate
 }
 
 test "a crash in a recovery doesn't count toward a trial" {
-  var adviser = Adviser.new(usual)
-  for _ in 0..29 { adviser.report(:saved(:durable, 1h)) }
+  saves = repeated(29, [:saved(:durable, 1h)])
   loss: List<Event> = [:interrupted(:machine_loss), :interrupted(:crash), :recovered(1m)]
-  for event in loss + [:worked(1s)] { adviser.report(event) }
+  var adviser = adviser_after(usual, saves + loss + [:worked(1s)])
   expect adviser.advise() == :keep_working
 
   adviser.report(:saved(:durable, 1h))

@@ -1,24 +1,16 @@
 // What a figure for the work left does, in small cases that can be worked out by hand.
 import checkpoint { Advice, Adviser, Estimates, Event, Interruption, NegativeWorkLeft, Settings }
+import ./helpers/advisers { adviser_after }
 
 const guesses = Estimates { local_save: 5s, durable_save: 3m }
 const usual = Settings { ceiling: 24h, guesses }
 
-fn after_figure(work_left: Duration, story: [Event], settings: Settings = usual) -> Adviser {
-  var adviser = Adviser.new(settings)
-  adviser.set_work_left(work_left)
-  for event in story { adviser.report(event) }
-  adviser
-}
-
 test "work counts a figure down, lost work is added back, and other time leaves it alone" {
-  var adviser = after_figure(60m, [
-    :worked(10m),
-    :saved(:durable, 3m),
-    :worked(10m),
-    :saved(:local, 5s),
-    :worked(10m),
-  ])
+  var adviser = adviser_after(
+    usual,
+    [:worked(10m), :saved(:durable, 3m), :worked(10m), :saved(:local, 5s), :worked(10m)],
+    figure: 60m,
+  )
 
   expect adviser.work_left() == 30m
   adviser.report(:interrupted(:crash))
@@ -34,7 +26,7 @@ test "work counts a figure down, lost work is added back, and other time leaves 
 }
 
 test "a negative figure is refused, and another is accepted during a recovery" {
-  var adviser = after_figure(60m, [])
+  var adviser = adviser_after(usual, [], figure: 60m)
   expect adviser.set_work_left(each(-1s, -1us)) fails NegativeWorkLeft {}
   expect adviser.work_left() == 60m
 
@@ -46,7 +38,7 @@ test "a negative figure is refused, and another is accepted during a recovery" {
 }
 
 test "a figure stands at 0s, and once it has lapsed, lost work doesn't bring it back" {
-  var adviser = after_figure(10m, [:worked(10m)])
+  var adviser = adviser_after(usual, [:worked(10m)], figure: 10m)
   expect adviser.work_left() == 0s
   adviser.report(:worked(1us))
   expect adviser.work_left() is none
@@ -55,7 +47,11 @@ test "a figure stands at 0s, and once it has lapsed, lost work doesn't bring it 
 }
 
 test "a figure can be withdrawn, even during a recovery" {
-  var adviser = after_figure(60m, [:worked(10m), each(Event.worked(1m), Event.interrupted(:crash))])
+  var adviser = adviser_after(
+    usual,
+    [:worked(10m), each(Event.worked(1m), Event.interrupted(:crash))],
+    figure: 60m,
+  )
   adviser.withdraw_work_left()
   expect adviser.work_left() is none
 }
@@ -75,7 +71,7 @@ test "work from before a figure is added to it when it's lost, however large the
 }
 
 test "a local save stands in for a durable one, once an interval, whether or not it finishes" {
-  var adviser = after_figure(2h + 2m, [:worked(2h)])
+  var adviser = adviser_after(usual, [:worked(2h)], figure: 2h + 2m)
   expect adviser.work_left() == 2m and adviser.advise() == :save(:local)
 
   adviser.report(each(Event.saved(:local, 5s), Event.save_unfinished(:local, 5s)))
@@ -112,14 +108,13 @@ test "a save is worth making just when its estimate is no more than the work lef
 }
 
 test "a save goes by its measured time" {
-  expect after_figure(24h + 5m, [:saved(:durable, 5m), :worked(24h - 1m)]).advise()
-    == :save(:durable)
-
-  expect after_figure(24h + 3m, [:saved(:durable, 5m), :worked(24h - 1m)]).advise() == :save(:local)
+  story: List<Event> = [:saved(:durable, 5m), :worked(24h - 1m)]
+  expect adviser_after(usual, story, figure: 24h + 5m).advise() == :save(:durable)
+  expect adviser_after(usual, story, figure: 24h + 3m).advise() == :save(:local)
 }
 
 test "a save that was spared is due again once the figure lapses" {
-  var adviser = after_figure(10m, [:worked(10m)])
+  var adviser = adviser_after(usual, [:worked(10m)], figure: 10m)
   expect adviser.work_left() == 0s and adviser.advise() == :keep_working
   adviser.report(:worked(1s))
   expect adviser.work_left() is none and adviser.advise() == :save(:local)
@@ -203,7 +198,7 @@ test "no figure spares the durable save at the durable ceiling" {
   )
 
   story: List<Event> = [:worked(9m), :saved(:local, 5s), :worked(1m)]
-  expect after_figure(10m + each(0s, 2m), story, settings).advise() == :save(:durable)
+  expect adviser_after(settings, story, figure: 10m + each(0s, 2m)).advise() == :save(:durable)
 }
 
 const two_ceilings = Settings { ceiling: 10m, durable_ceiling: 23h, guesses }
@@ -212,8 +207,8 @@ const two_ceilings = Settings { ceiling: 10m, durable_ceiling: 23h, guesses }
 const at_lower_ceiling: List<Event> = [:worked(20h), :saved(:local, 5s), :worked(10m)]
 
 test "a local save meets the lower ceiling, even if it isn't worth making, unless it fails" {
-  expect after_figure(24h, at_lower_ceiling, two_ceilings).advise() == :save(:durable)
-  var adviser = after_figure(20h + 10m + each(0s, 2m), at_lower_ceiling, two_ceilings)
+  expect adviser_after(two_ceilings, at_lower_ceiling, figure: 24h).advise() == :save(:durable)
+  var adviser = adviser_after(two_ceilings, at_lower_ceiling, figure: 20h + 10m + each(0s, 2m))
   expect adviser.advise() == :save(:local)
   adviser.report(:save_unfinished(:local, 5s))
   expect adviser.advise() == :save(:durable)
@@ -223,12 +218,12 @@ test "a local save meets the lower ceiling, even if it isn't worth making, unles
 
 test "a local save that's no quicker doesn't stand in at a ceiling" {
   story: List<Event> = [:worked(20h), :saved(:local, 3m), :worked(10m)]
-  expect after_figure(20h + 10m, story, two_ceilings).advise() == :save(:durable)
+  expect adviser_after(two_ceilings, story, figure: 20h + 10m).advise() == :save(:durable)
 }
 
 test "no figure spares the last save if it fits, or if the work doesn't" {
   (work_left, time_left) = each((0s, 4m), (1m, 4m), (2m + 1us, 2m))
-  var adviser = after_figure(1m + work_left, [:worked(1m)])
+  var adviser = adviser_after(usual, [:worked(1m)], figure: 1m + work_left)
   adviser.give_notice(time_left, 2m)
   expect adviser.advise() == :save(:durable)
   adviser.withdraw_notice()
@@ -236,7 +231,7 @@ test "no figure spares the last save if it fits, or if the work doesn't" {
 }
 
 test "a local save that stands in for a durable one can't use up the time for the last save" {
-  var adviser = after_figure(2h + 2m, [:worked(2h)])
+  var adviser = adviser_after(usual, [:worked(2h)], figure: 2h + 2m)
   adviser.give_notice(5m + 5s, 2m)
   expect adviser.advise() == :save(:local)
   adviser.give_notice(5m + 4s, 2m)
@@ -249,14 +244,15 @@ test "a local save that stands in for a durable one can't use up the time for th
 
 test "a last save that's worth making still replaces a local one that isn't" {
   settings = Settings { ..usual, guesses: Estimates { ..guesses, local_save: 1h } }
-  var adviser = after_figure(2h + 10m, [:save_unfinished(:durable, 1s), :worked(2h)], settings)
+  var adviser =
+    adviser_after(settings, [:save_unfinished(:durable, 1s), :worked(2h)], figure: 2h + 10m)
   expect adviser.advise() == :keep_working
   adviser.give_notice(30m, 2m)
   expect adviser.advise() == :save(:durable)
 }
 
 test "a job continues just while its work fits in the time left and a durable save doesn't" {
-  var adviser = after_figure(31m, [:worked(30m)])
+  var adviser = adviser_after(usual, [:worked(30m)], figure: 31m)
   notices: List<(Duration, Advice)> = [
     (3m, :save(:durable)),
     (2m + 59s, :keep_working),
@@ -280,7 +276,7 @@ test "at a ceiling, a job whose work fits in the time left is advised as with no
     (Settings { ceiling: 30m, durable_ceiling: 24h, guesses }, :save(:local)),
   )
 
-  var adviser = after_figure(31m, [:worked(30m)], settings)
+  var adviser = adviser_after(settings, [:worked(30m)], figure: 31m)
   adviser.give_notice(2m + 59s, 30s)
   expect adviser.advise() == advice
 }
@@ -301,9 +297,7 @@ const reliable = Settings {
 }
 
 test "a job that races the end is told to stop as usual, and saves once its figure lapses" {
-  var adviser = Adviser.new(reliable)
-  adviser.report(:worked(10m))
-  adviser.report(:saved(:durable, 3m))
+  var adviser = adviser_after(reliable, [:worked(10m), :saved(:durable, 3m)])
   adviser.set_work_left(1m)
   adviser.give_notice(2m, 30s)
   expect adviser.advise() == :keep_working and adviser.should_stop()
@@ -315,11 +309,9 @@ test "a job that races the end is told to stop as usual, and saves once its figu
 }
 
 test "a snapshot in a recovery keeps the figure, the notice and the recovery so far" {
-  var adviser = Adviser.new(reliable)
-  adviser.set_work_left(1h)
-  adviser.give_notice(2h, 1m)
   story: List<Event> = [:worked(20m), :saved(:local, 5s), :worked(10m), :interrupted(:crash)]
-  for event in story + [:recovery_unfinished(2m)] { adviser.report(event) }
+  var adviser = adviser_after(reliable, story, notice: (2h, 1m), figure: 1h)
+  adviser.report(:recovery_unfinished(2m))
 
   adviser = Adviser.restore(reliable, adviser.snapshot())
   adviser.report(:recovered(1m))
