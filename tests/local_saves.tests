@@ -1,58 +1,16 @@
-// Jobs whose local saves seem too slow to be worth making. Each save takes exactly its stated time.
+// Jobs whose local saves seem too slow to be worth making.
 import checkpoint { Adviser, Estimates, Event, Interruption, Settings }
 import sim
+import ./helpers/advisers { adviser_after }
+import ./helpers/job { Job, Notice, guessing, usual_settings }
 
-data Job {
-  adviser: Adviser = Adviser.new(Settings { ceiling: 24h }) catch _ {
-    panic("it's a good ceiling")
-  },
-  step: Duration,
-  local_save: Duration,
-  durable_save: Duration,
-  ending: Interruption = :crash,
-  gives_notice: Bool = false,
-  // If not, the time of a save that's cut short goes down as recovery, as it does in the demo.
-  reports_cut_saves: Bool = true,
-  // These count the saves that were advised.
-  local_saves: Int = 0,
-  durable_saves: Int = 0,
-}
-
-// Follows the advice for this long, is interrupted, and recovers.
-fn Job.run(edit self, length: Duration) {
-  end = @adviser.ledger.elapsed + length
-  if @gives_notice { @adviser.give_notice(length, @step) }
-  @work_and_save(end)
-  @adviser.report(:interrupted(@ending))
-  @adviser.report(:recovered(end - @adviser.ledger.elapsed + 1s))
-}
-
-fn Job.work_and_save(edit self, end: Duration) {
-  while not @adviser.should_stop() {
-    var left = end - @adviser.ledger.elapsed
-    @adviser.report(:worked(min(@step, left)))
-    if @step > left { return }
-    left -= @step
-
-    :save(level) = @adviser.advise() else continue
-    if level == :local { @local_saves += 1 } else { @durable_saves += 1 }
-    took = if level == :local { @local_save } else { @durable_save }
-    if took > left {
-      if @reports_cut_saves { @adviser.report(:save_unfinished(level, left)) }
-      return
-    }
-
-    @adviser.report(:saved(level, took))
-  }
-}
+fn crashing() -> Job { Job { ending: :crash, recovery: 1s } }
 
 test "one slow local save doesn't end them, even if a durable save beats the default guess" {
   set_time_limit(120s)
-  var adviser = Adviser.new(Settings { ceiling: 24h })
   story: List<Event> = [:worked(1m), :saved(:local, 1m), :worked(1m), :saved(:durable, 500ms)]
-  for event in story { adviser.report(event) }
-
-  var job = Job { adviser, step: 1s, local_save: 20ms, durable_save: 500ms }
+  adviser = adviser_after(usual_settings, story)
+  var job = Job { ..crashing(), adviser, step: 1s, local_save: 20ms, durable_save: 500ms }
   for _ in 0..2 * 96 { job.run(15m) }
   (job.local_saves, job.durable_saves) = (0, 0)
   for _ in 0..96 { job.run(15m) }
@@ -76,8 +34,6 @@ fn Doubt.adviser(self, slow: Duration, settings: Settings) -> Adviser {
   adviser
 }
 
-fn Job.wasted(self) -> Duration { @adviser.ledger.elapsed - @adviser.ledger.useful() }
-
 type Minutes = Int where 2 <= it <= 30
 
 // A durable save may be quicker than the default guess for a local one, or never get to finish.
@@ -91,9 +47,9 @@ test "whatever made local saves seem slow, they get measured again" (
   (ceiling, durable_ceiling) = sim.one_of([(24h, 24h), (2m, 2m), (1m, 24h)])
   settings = Settings { ceiling, durable_ceiling, guesses: Estimates { durable_save } }
   adviser = doubt.adviser(slow * 1m, settings)
-  var job = Job { adviser, step: 1m, local_save: 20ms, durable_save }
+  var job = Job { ..crashing(), adviser, step: 1m, local_save: 20ms, durable_save }
 
-  patience = job.wasted() + 50 * (slow + between_crashes) * 1m
+  most_waste = job.wasted() + 50 * (slow + between_crashes) * 1m
   length = between_crashes * 1m + 30s
   while job.adviser.estimates().local_save >= 1s {
     // A job that can't get past its durable ceiling is only ever advised durable saves.
@@ -101,19 +57,18 @@ test "whatever made local saves seem slow, they get measured again" (
       return
     }
 
-    expect job.wasted() < patience
+    expect job.wasted() < most_waste
     job.run(length)
   }
 }
 
 // Returns the job after these runs of an hour, having checked its waste against one with no trials.
-fn Job.after_cheap_trials(self, runs: Int) -> Job {
+fn after_cheap_trials(job: Job, runs: Int) -> Job {
   // No job could waste enough for a trial of the second guess.
-  jobs = [@local_save, 1_000_000h].map(guess => {
-    guesses = Estimates { local_save: guess, durable_save: @durable_save }
-    var job = Job { ..self, adviser: Adviser.new(Settings { ceiling: 24h, guesses }) }
-    for _ in 0..runs { job.run(1h) }
-    job
+  jobs = [job.local_save, 1_000_000h].map(guess => {
+    var twin = Job { ..job, adviser: guessing(guess, job.durable_save) }
+    for _ in 0..runs { twin.run(1h) }
+    twin
   })
 
   expect jobs[0].wasted() <= jobs[1].wasted() * 11 / 10
@@ -134,7 +89,11 @@ test "trying local saves that are as slow as was guessed adds at most a tenth to
   durable_save = (1h - step) * durable_part / 100
   local_save = durable_save + 2h * (local_part - 2) / 100
   ending: Interruption = if is_machine_lost { :machine_loss } else { :crash }
-  job = Job { step, local_save, durable_save, ending, gives_notice }.after_cheap_trials(300)
+  notice: Notice = if gives_notice { :limit(margin: step) } else { :untold }
+  job = after_cheap_trials(
+    Job { step, local_save, durable_save, ending, recovery: 1s, notice },
+    300,
+  )
   if gives_notice { expect job.adviser.ledger.lost == 0s }
 }
 
@@ -143,15 +102,15 @@ test "so does a short trial that pushes a run's last save past its limit" {
     step: 108s,
     local_save: 211_680ms,
     durable_save: 139_680ms,
-    ending: :machine_loss,
+    recovery: 1s,
     reports_cut_saves: each(false, true),
   }
 
-  expect job.after_cheap_trials(300).local_saves > 0
+  expect after_cheap_trials(job, 300).local_saves > 0
 }
 
 test "so does a trial that never finishes and is never reported" {
   ending = each(Interruption.crash, Interruption.machine_loss)
-  job = Job { step: 1m, local_save: 2h, durable_save: 3m, ending, reports_cut_saves: false }
-  expect job.after_cheap_trials(1000).local_saves > 0
+  job = Job { local_save: 2h, durable_save: 3m, ending, recovery: 1s, reports_cut_saves: false }
+  expect after_cheap_trials(job, 1000).local_saves > 0
 }

@@ -1,84 +1,16 @@
-// Jobs that follow the advice on a machine that keeps being taken away. Unlike the simulation's,
-// their saves take exactly the stated times.
+// Jobs that follow the advice on a machine that keeps being taken away.
 import checkpoint { Adviser, Estimates, Settings }
 import random
+import ./helpers/job { Job, Notice, usual_settings }
 
-const settings = Settings { ceiling: 24h }
 const day = 24h
-
-data Job {
-  step: Duration,
-  durable_save: Duration,
-  // Whether each machine loss leaves only the adviser's snapshot.
-  is_restored: Bool = false,
-  // How long before each loss the job is warned of it. With a whole run's warning, that's a limit.
-  warning: Duration? = none,
-  margin: Duration = 1m,
-  adviser: Adviser = Adviser.new(settings) catch _ { panic("the settings are good") },
-}
-
-// Works and saves for this long, loses the machine, and recovers. Returns the work that was kept.
-fn Job.run(edit self, length: Duration) -> Duration {
-  before = @adviser.ledger.useful()
-  idle = @work_and_save(length)
-  if @is_restored { @adviser = Adviser.restore(settings, @adviser.snapshot()) }
-  @adviser.report(:interrupted(:machine_loss))
-  @adviser.report(:recovered(idle + 10m))
-  @adviser.ledger.useful() - before
-}
-
-// Returns the time that the machine had left when the job stopped.
-fn Job.work_and_save(edit self, length: Duration) -> Duration {
-  var left = length
-  @look_for_warning(left)
-  while not @adviser.should_stop() {
-    if @step > left {
-      @adviser.report(:worked(left))
-      return 0s
-    }
-
-    left -= @step
-    @adviser.report(:worked(@step))
-    @look_for_warning(left)
-
-    :save(level) = @adviser.advise() else continue
-    took = if level == :local { 5s } else { @durable_save }
-    if took > left {
-      @adviser.report(:save_unfinished(level, left))
-      return 0s
-    }
-
-    left -= took
-    @adviser.report(:saved(level, took))
-  }
-
-  left
-}
-
-fn Job.look_for_warning(edit self, left: Duration) {
-  if @warning is some(warning) and left <= warning and @adviser.time_left() is none {
-    @adviser.give_notice(left, @margin)
-  }
-}
-
-fn Job.run_with_random_losses(edit self, mean_run: Duration, length: Duration, seed: Int) {
-  var rng = random.new(seed)
-  while @adviser.ledger.elapsed < length {
-    seconds = -mean_run.float_seconds() * (1.0 - rng.float()).ln()
-    _ = @run(Duration.from_float_seconds(seconds) else panic("it's a few days at most"))
-  }
-}
-
-fn Job.percent_useful(self) -> F64 {
-  100.0 * @adviser.ledger.useful().float_seconds() / @adviser.ledger.elapsed.float_seconds()
-}
 
 test "a job whose machine goes every hour keeps its share of ten days" {
   (step, durable_save, least) =
     each((1m, 30m, 20.0), (1m, 45m, 10.0), (25m, 15m, 20.0), (1m, 20m, 40.0))
 
   var job = Job { step, durable_save, is_restored: each(false, true) }
-  while job.adviser.ledger.elapsed < 10 * day { _ = job.run(1h) }
+  job.run_with_limit(1h, until: 10 * day)
   expect job.percent_useful() >= least
 }
 
@@ -96,36 +28,36 @@ test "under any limit that a step and a save fit in, work is kept, and goes on b
   step = limit * step_part / 1000
   durable_save = (limit - step) * save_part / 1000
   var job = Job { step, durable_save, is_restored }
-  for _ in 0..20 { _ = job.run(limit) }
+  for _ in 0..20 { job.run(limit) }
 
   // No run can keep more than it would with one save at its very end.
   most = step * ((limit - durable_save) / step)
   for _ in 0..4 {
     var kept = 0s
-    for _ in 0..10 { kept += job.run(limit) }
+    for _ in 0..10 { kept += job.kept_in_run(limit) }
     expect kept >= most * 10 / 3
   }
 }
 
 test "a limit that varies doesn't stop the job" (seed: Int) {
   var job = Job { step: 1m, durable_save: 30m }, rng = random.new(seed)
-  while job.adviser.ledger.elapsed < 10 * day { _ = job.run(50m + rng.below(600) * 1s) }
+  while job.adviser.ledger.elapsed < 10 * day { job.run(50m + rng.below(600) * 1s) }
   expect job.percent_useful() >= 15.0
 }
 
 test "one run with no limit doesn't bring the stall back" {
   var job = Job { step: 1m, durable_save: 30m }
-  for _ in 0..20 { _ = job.run(1h) }
-  _ = job.run(day)
-  for _ in 0..20 { expect job.run(1h) >= 20m }
+  for _ in 0..20 { job.run(1h) }
+  job.run(day)
+  for _ in 0..20 { expect job.kept_in_run(1h) >= 20m }
 }
 
 test "a job that could keep nothing does well again once a save can fit" {
   var job = Job { step: 1m, durable_save: 2h }
-  for _ in 0..50 { expect job.run(1h) == 0s }
+  for _ in 0..50 { expect job.kept_in_run(1h) == 0s }
   job.durable_save = 30m
-  for _ in 0..10 { _ = job.run(1h) }
-  for _ in 0..20 { expect job.run(1h) >= 10m }
+  for _ in 0..10 { job.run(1h) }
+  for _ in 0..20 { expect job.kept_in_run(1h) >= 10m }
 }
 
 // `by_plan_alone` is the mean for these seeds with no rule against stalls.
@@ -144,22 +76,34 @@ test "a job whose machine goes at random, once an hour, keeps what the plan alon
 }
 
 test "with notice of a 4h limit, 93% of the time is useful and no work is lost" {
-  var job = Job { step: 1m, durable_save: 3m, warning: 4h, is_restored: each(false, true) }
-  while job.adviser.ledger.elapsed < 30 * day { _ = job.run(4h) }
+  var job = Job {
+    step: 1m,
+    durable_save: 3m,
+    notice: :limit(margin: 1m),
+    is_restored: each(false, true),
+  }
+
+  job.run_with_limit(4h, until: 30 * day)
   expect job.percent_useful() >= 93.0 and job.adviser.ledger.lost == 0s
 }
 
 test "with notice of a 1h limit and a 30m durable save, 40% of the time is useful" {
-  var job = Job { step: 1m, durable_save: 30m, warning: 1h, is_restored: each(false, true) }
-  while job.adviser.ledger.elapsed < 10 * day { _ = job.run(1h) }
+  var job = Job {
+    step: 1m,
+    durable_save: 30m,
+    notice: :limit(margin: 1m),
+    is_restored: each(false, true),
+  }
+
+  job.run_with_limit(1h, until: 10 * day)
   expect job.percent_useful() >= 40.0
 }
 
 // The machine goes every 2h on average, and a durable save takes 3m.
-fn percent_useful_with(warning: Duration?) -> F64 {
+fn percent_useful_with(notice: Notice) -> F64 {
   var total = 0.0
   for seed in 0..4 {
-    var job = Job { step: 1m, durable_save: 3m, warning }
+    var job = Job { step: 1m, durable_save: 3m, notice }
     job.run_with_random_losses(2h, 30 * day, seed)
     total += job.percent_useful()
   }
@@ -169,12 +113,13 @@ fn percent_useful_with(warning: Duration?) -> F64 {
 
 test "with warnings of 5m, 86% of the time is useful" {
   set_time_limit(120s)
-  expect percent_useful_with(5m) >= 86.0
+  expect percent_useful_with(:warning(ahead: 5m, margin: 1m)) >= 86.0
 }
 
 test "warnings that are too short to save in change the share by less than a point" {
   set_time_limit(120s)
-  expect (percent_useful_with(2m) - percent_useful_with(none)).abs() < 1.0
+  warned = percent_useful_with(:warning(ahead: 2m, margin: 1m))
+  expect (warned - percent_useful_with(:untold)).abs() < 1.0
 }
 
 // Until a durable save has finished, its estimate is too low, and runs may lose work. Where it only
@@ -189,14 +134,14 @@ test "with notice of any limit that a step and a save fit in, only the first run
   durable_save = (limit - step) * save_part / 1000
 
   // The margin has no slack, so a local save mustn't outlast its guess.
-  adviser = Adviser.new(Settings { ..settings, guesses: Estimates { local_save: 5s } })
-  var job = Job { step, durable_save, warning: limit, margin: step, adviser }
+  adviser = Adviser.new(Settings { ..usual_settings, guesses: Estimates { local_save: 5s } })
+  var job = Job { step, durable_save, notice: :limit(margin: step), adviser }
   for _ in 0..25 {
-    if job.run(limit) > 0s { break }
+    if job.kept_in_run(limit) > 0s { break }
   }
 
   lost = job.adviser.ledger.lost
-  for _ in 0..10 { expect job.run(limit) >= step }
+  for _ in 0..10 { expect job.kept_in_run(limit) >= step }
   expect job.adviser.ledger.lost == lost
 }
 
@@ -211,14 +156,14 @@ test "a margin that's too small costs far more than one that's too large" {
     (1h, 30m, 10, 2m, 41.0),
   )
 
-  var job = Job { step: 1m, durable_save, warning: limit, margin }
-  while job.adviser.ledger.elapsed < days * day { _ = job.run(limit) }
+  var job = Job { step: 1m, durable_save, notice: :limit(margin) }
+  job.run_with_limit(limit, until: days * day)
   expect job.percent_useful().round() == percent
 }
 
 test "a local save that outlasts its guess can cost a run, unless the margin has slack for it" {
   slack = each(0s, 4s)
-  var job = Job { step: 297s, durable_save: 3s, warning: 10m, margin: 297s + slack }
-  _ = job.run(10m)
-  expect (job.run(10m) > 0s) == (slack > 0s)
+  var job = Job { step: 297s, durable_save: 3s, notice: :limit(margin: 297s + slack) }
+  job.run(10m)
+  expect (job.kept_in_run(10m) > 0s) == (slack > 0s)
 }
