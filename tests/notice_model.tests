@@ -1,32 +1,6 @@
 // Sets the adviser against a plain model of the rules for notices, over drawn stories.
-import checkpoint { Advice, Adviser, Estimates, Event, Interruption, Level, Settings }
-
-// Small whole minutes, so that times often tie.
-type Minutes = Int where 0 <= it <= 4
-type MinutesLeft = Int where 0 <= it <= 12
-
-type Action =
-  | work(Minutes)
-  | save(Level, Minutes)
-  | fail_to_save(Level, Minutes)
-  | interrupt(Interruption)
-  | wait(Minutes)
-  | recover(Minutes)
-  | give_notice(time_left: MinutesLeft, margin: Minutes)
-  | withdraw
-  | restore
-
-fn Action.event(self) -> Event? {
-  match self {
-    :work(minutes) => :worked(minutes * 1m)
-    :save(level, minutes) => :saved(level, minutes * 1m)
-    :fail_to_save(level, minutes) => :save_unfinished(level, minutes * 1m)
-    :interrupt(kind) => :interrupted(kind)
-    :wait(minutes) => :recovery_unfinished(minutes * 1m)
-    :recover(minutes) => :recovered(minutes * 1m)
-    :give_notice(_, _) | :withdraw | :restore => none
-  }
-}
+import checkpoint { Advice, Adviser, Estimates, Event, Settings }
+import ./helpers/actions { Action, take_action }
 
 const settings = Settings {
   ceiling: 3m,
@@ -88,32 +62,18 @@ fn Model.report(edit self, event: Event) {
   if event is :recovered(_) { (@saves_this_run, @is_excused) = (0, false) }
 }
 
-fn take_action(action: Action, edit adviser: Adviser, edit model: Model) {
-  if action.event() is some(event) {
-    adviser.report(event) catch _ { return }
-    model.report(event)
-  }
-
+fn Model.follow(edit self, action: Action) {
+  if action.event() is some(event) { @report(event) }
   if action is :give_notice(time_left, margin) {
-    ledger = model.untold.ledger
-    if ledger.recovering_from is none {
-      adviser.give_notice(time_left * 1m, margin * 1m)
-      model.notice = (ledger.elapsed + time_left * 1m, margin * 1m)
-    } else {
-      expect adviser.give_notice(time_left * 1m, margin * 1m) fails :still_recovering
-    }
+    @notice = (@untold.ledger.elapsed + time_left * 1m, margin * 1m)
   }
 
-  if action == :withdraw {
-    adviser.withdraw_notice()
-    model.notice = none
-  }
-
-  if action == :restore {
-    adviser = Adviser.restore(settings, adviser.snapshot())
-    model.untold = Adviser.restore(settings, model.untold.snapshot())
-  }
+  if action == :withdraw_notice { @notice = none }
+  if action == :restore { @untold = Adviser.restore(settings, @untold.snapshot()) }
 }
+
+// work_left_model.tests covers figures, and how they meet notices.
+type ActionWithoutFigure = Action where it is not :give_figure(_) | :withdraw_figure
 
 // Few drawn stories would get as far as a stop by themselves, so each may begin close to one.
 const openings: List<List<Action>> = [
@@ -124,12 +84,12 @@ const openings: List<List<Action>> = [
 ]
 
 test "whatever a job does, its notice, advice, stops and rates are the model's" (
-  story: List<Action>,
+  story: List<ActionWithoutFigure>,
 ) {
   var adviser = Adviser.new(settings)
   var model = Model { untold: adviser, unstopped: adviser }
   for action in each(openings) + story {
-    take_action(action, edit adviser, edit model)
+    if take_action(action, settings, edit adviser) { model.follow(action) }
     expect adviser.ledger == model.untold.ledger
     expect adviser.time_left() == model.time_left() and adviser.should_stop() == model.should_stop()
 

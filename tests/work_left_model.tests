@@ -1,21 +1,7 @@
 // Sets the adviser against a plain model of the rules for the work left, over drawn stories.
-import checkpoint { Advice, Adviser, Estimates, Event, Interruption, Level, Settings }
+import checkpoint { Advice, Adviser, Estimates, Event, Settings }
 import ../core/experience { Experience }
-
-// Small whole minutes, so that times often tie.
-type Minutes = Int where 0 <= it <= 4
-type MinutesLeft = Int where 0 <= it <= 12
-
-type Action =
-  | work(Minutes)
-  | save(Level, Minutes)
-  | fail_to_save(Level, Minutes)
-  | interrupt(Interruption)
-  | recover(Minutes)
-  | give_figure(MinutesLeft)
-  | withdraw_figure
-  | give_notice(time_left: MinutesLeft, margin: Minutes)
-  | restore
+import ./helpers/actions { Action, take_action }
 
 data Model {
   settings: Settings,
@@ -107,38 +93,17 @@ fn Model.advise_in_race(self) -> Advice {
   unwarned.advise()
 }
 
-fn report(event: Event, edit adviser: Adviser, edit model: Model) {
-  adviser.report(event) catch _ { return }
-  model.report(event)
-}
-
-fn take_action(action: Action, edit adviser: Adviser, edit model: Model) {
-  match action {
-    :work(minutes) => report(:worked(minutes * 1m), edit adviser, edit model)
-    :save(level, minutes) => report(:saved(level, minutes * 1m), edit adviser, edit model)
-    :fail_to_save(level, minutes) => {
-      report(:save_unfinished(level, minutes * 1m), edit adviser, edit model)
-    }
-    :interrupt(kind) => report(:interrupted(kind), edit adviser, edit model)
-    :recover(minutes) => report(:recovered(minutes * 1m), edit adviser, edit model)
-    :give_figure(minutes) => {
-      adviser.set_work_left(minutes * 1m)
-      model.work_left = minutes * 1m
-    }
-    :withdraw_figure => {
-      adviser.withdraw_work_left()
-      model.work_left = none
-    }
-    :give_notice(time_left, margin) => {
-      adviser.give_notice(time_left * 1m, margin * 1m) catch _ { return }
-      model.untold.give_notice(time_left * 1m, margin * 1m)
-      model.margin = margin * 1m
-    }
-    :restore => {
-      adviser = Adviser.restore(model.settings, adviser.snapshot())
-      model.untold = Adviser.restore(model.settings, model.untold.snapshot())
-    }
+fn Model.follow(edit self, action: Action) {
+  if action.event() is some(event) { @report(event) }
+  if action is :give_figure(minutes) { @work_left = minutes * 1m }
+  if action == :withdraw_figure { @work_left = none }
+  if action is :give_notice(time_left, margin) {
+    @untold.give_notice(time_left * 1m, margin * 1m)
+    @margin = margin * 1m
   }
+
+  if action == :withdraw_notice { @untold.withdraw_notice() }
+  if action == :restore { @untold = Adviser.restore(@settings, @untold.snapshot()) }
 }
 
 const guesses = Estimates {
@@ -168,7 +133,7 @@ test "whatever a job does, its figure and advice are the model's, and nothing el
   var adviser = Adviser.new(settings)
   var model = Model { settings, untold: adviser }
   for action in each(openings) + story {
-    take_action(action, edit adviser, edit model)
+    if take_action(action, settings, edit adviser) { model.follow(action) }
     expect adviser.work_left() == model.work_left and adviser.advise() == model.advise()
 
     untold = model.untold
