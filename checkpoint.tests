@@ -1,5 +1,5 @@
 import codec
-import ./tests/helpers/advisers { adviser_after, repeated, report_all }
+import ./tests/helpers/advisers { adviser_after, costly, repeated, report_all }
 
 // Follows the advice, with a safe point every minute and saves that cost what was guessed. Returns
 // each save that was tried and the minute that it came after. Those at the `broken` level all fail.
@@ -140,12 +140,6 @@ test "a crash just after the start doesn't bring an hour's durable save for a se
   expect adviser_after(settings, story).advise() == :save(:local)
 }
 
-// This plans a local save about every 8 minutes, and a durable one every few hours.
-const costly = Settings {
-  ceiling: 100h,
-  guesses: Estimates { local_save: 10s, durable_save: 5m, between_crashes: 3h },
-}
-
 test "a failed save is tried again after an interval, and not at every safe point" {
   var adviser = adviser_after(costly, [:worked(10m), :save_unfinished(:local, 1s)])
   adviser.report(:worked(adviser.plan.interval - 1us))
@@ -264,52 +258,6 @@ test "one very slow local save doesn't end local saves for good" {
   levels = saves_in(48 * 60, edit adviser).map(((_, level)) => level)
   expect levels.find(:local) == 19
   expect adviser.estimates().local_save == 10s
-}
-
-// Twenty runs of an hour have kept nothing, so the next durable save is due within a minute.
-fn stalled(settings: Settings) -> Adviser {
-  var adviser = Adviser.new(settings)
-  for _ in 0..20 {
-    adviser.report(:worked(40m))
-    adviser.report(:save_unfinished(:durable, 20m))
-    adviser.report(:interrupted(:machine_loss))
-    adviser.report(:recovered(10m))
-  }
-
-  adviser
-}
-
-test "a stalled job isn't told to save until it has work to protect" {
-  var adviser = stalled(costly)
-  adviser.report(:save_unfinished(:local, 5m))
-  expect adviser.advise() == :keep_working
-  adviser.report(:worked(1s))
-  expect adviser.advise() == :save(:durable)
-}
-
-test "however a stalled job's early save ends, the plan takes over" {
-  var adviser = stalled(costly)
-  adviser.report(:worked(1m))
-  expect adviser.advise() == :save(:durable)
-
-  ending = each<List<Event>>(
-    [:saved(:durable, 20m)],
-    [:save_unfinished(:durable, 1s)],
-    [:save_unfinished(:durable, 1m), :interrupted(:crash), :recovered(1s)],
-  )
-
-  report_all(ending, edit adviser)
-  expect saves_in(3, edit adviser).is_empty()
-}
-
-test "a planned stop neither ends a run nor moves its deadline" {
-  var adviser = stalled(costly)
-  adviser.report(:worked(1m))
-  adviser.report(:saved(:durable, 20m))
-  adviser.give_notice(1m, 1m)
-  adviser.report(:interrupted(:machine_loss))
-  adviser.report(:recovered(10m))
-  expect saves_in(3, edit adviser).is_empty()
 }
 
 test "a restored adviser knows all that the first one did" (story: List<Event>) {

@@ -1,3 +1,5 @@
+// The arithmetic of the deadline. tests/stall.tests has what the rule does for a job.
+
 // Each run is its length, and whether a durable save of 30m finished in it.
 fn stall_after(runs: [(Duration, Bool)]) -> Stall {
   var stall = Stall.new(), earlier = List<Duration>()

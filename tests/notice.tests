@@ -1,6 +1,8 @@
-// What a notice of the end does, in small cases that can be worked out by hand.
+// What a notice of the end does: first in small cases that can be worked out by hand, and then in
+// whole jobs. What it does at a run's deadline is in stall.tests.
 import checkpoint { Advice, Adviser, Estimates, Event, Interruption, Level, Settings }
 import ./helpers/advisers { adviser_after }
+import ./helpers/job { Job, Minutes, Notice, Thousandths, day, usual_settings }
 
 const guesses = Estimates {
   local_save: 5s,
@@ -238,4 +240,99 @@ test "a job whose crash leaves nothing to save is told to stop if its recovery n
   adviser.report(:interrupted(:machine_loss))
   expect adviser.estimates().between_crashes == 30m
   expect adviser.estimates().between_machine_losses == 10_000h + 30m
+}
+
+// Whole jobs, which are told of their time limits or warned of their losses.
+
+test "with notice of a 4h limit, 93% of the time is useful and no work is lost" {
+  var job = Job {
+    step: 1m,
+    durable_save: 3m,
+    notice: :limit(margin: 1m),
+    is_restored: each(false, true),
+  }
+
+  job.run_with_limit(4h, until: 30 * day)
+  expect job.percent_useful() >= 93.0 and job.adviser.ledger.lost == 0s
+}
+
+test "with notice of a 1h limit and a 30m durable save, 40% of the time is useful" {
+  var job = Job {
+    step: 1m,
+    durable_save: 30m,
+    notice: :limit(margin: 1m),
+    is_restored: each(false, true),
+  }
+
+  job.run_with_limit(1h, until: 10 * day)
+  expect job.percent_useful() >= 40.0
+}
+
+// The machine goes every 2h on average, and a durable save takes 3m.
+fn percent_useful_with(notice: Notice) -> F64 {
+  var total = 0.0
+  for seed in 0..4 {
+    var job = Job { step: 1m, durable_save: 3m, notice }
+    job.run_with_random_losses(2h, 30 * day, seed)
+    total += job.percent_useful()
+  }
+
+  total / 4.0
+}
+
+test "with warnings of 5m, 86% of the time is useful" {
+  set_time_limit(120s)
+  expect percent_useful_with(:warning(ahead: 5m, margin: 1m)) >= 86.0
+}
+
+test "warnings that are too short to save in change the share by less than a point" {
+  set_time_limit(120s)
+  warned = percent_useful_with(:warning(ahead: 2m, margin: 1m))
+  expect (warned - percent_useful_with(:untold)).abs() < 1.0
+}
+
+// Until a durable save has finished, its estimate is too low, and runs may lose work. Where it only
+// just fits, the rule against stalls takes 21 runs to get one through.
+test "with notice of any limit that a step and a save fit in, only the first runs lose work" (
+  minutes: Minutes,
+  step_part: Thousandths,
+  save_part: Thousandths,
+) {
+  limit = minutes * 1m
+  step = limit * step_part / 1000
+  durable_save = (limit - step) * save_part / 1000
+
+  // The margin has no slack, so a local save mustn't outlast its guess.
+  adviser = Adviser.new(Settings { ..usual_settings, guesses: Estimates { local_save: 5s } })
+  var job = Job { step, durable_save, notice: :limit(margin: step), adviser }
+  for _ in 0..25 {
+    if job.kept_in_run(limit) > 0s { break }
+  }
+
+  lost = job.adviser.ledger.lost
+  for _ in 0..10 { expect job.kept_in_run(limit) >= step }
+  expect job.adviser.ledger.lost == lost
+}
+
+// These are README.md's figures.
+test "a margin that's too small costs far more than one that's too large" {
+  (limit, durable_save, days, chosen, percent) = each(
+    (4h, 3m, 30, 0s, 77.0),
+    (4h, 3m, 30, 30s, 88.0),
+    (4h, 3m, 30, 2m, 94.0),
+    (1h, 30m, 10, 0s, 4.0),
+    (1h, 30m, 10, 30s, 7.0),
+    (1h, 30m, 10, 2m, 41.0),
+  )
+
+  var job = Job { step: 1m, durable_save, notice: :limit(margin: chosen) }
+  job.run_with_limit(limit, until: days * day)
+  expect job.percent_useful().round() == percent
+}
+
+test "a local save that outlasts its guess can cost a run, unless the margin has slack for it" {
+  slack = each(0s, 4s)
+  var job = Job { step: 297s, durable_save: 3s, notice: :limit(margin: 297s + slack) }
+  job.run(10m)
+  expect (job.kept_in_run(10m) > 0s) == (slack > 0s)
 }

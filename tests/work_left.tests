@@ -1,6 +1,8 @@
-// What a figure for the work left does, in small cases that can be worked out by hand.
+// What a figure for the work left does: first in small cases that can be worked out by hand, and
+// then in whole jobs. That it can't keep a job stalled is in stall.tests.
 import checkpoint { Advice, Adviser, Estimates, Event, Interruption, NegativeWorkLeft, Settings }
 import ./helpers/advisers { adviser_after }
+import ./helpers/job { Job, Minutes, Quarters, Thousandths, guessing }
 
 const guesses = Estimates { local_save: 5s, durable_save: 3m }
 const usual = Settings { ceiling: 24h, guesses }
@@ -120,77 +122,6 @@ test "a save that was spared is due again once the figure lapses" {
   expect adviser.work_left() is none and adviser.advise() == :save(:local)
 }
 
-// Returns the steps that got a durable save, and the time that a job of 330 steps took.
-fn run_job(work_left: Duration?) -> (List<Int>, Duration) {
-  var adviser =
-    Adviser.new(Settings { ..usual, guesses: Estimates { ..guesses, durable_save: 30m } })
-  if work_left is some(figure) { adviser.set_work_left(figure) }
-
-  var durable_saves = List<Int>()
-  for step in 1..=330 {
-    adviser.report(:worked(1m))
-    :save(level) = adviser.advise() else continue
-    adviser.report(:saved(level, if level == :local { 5s } else { 30m }))
-    if level == :durable { durable_saves.push(step) }
-  }
-
-  (durable_saves, adviser.ledger.elapsed)
-}
-
-test "a job with 20m to go finishes, and isn't sent to a 30m save" {
-  expect run_job(none) == ([310], 364m + 55s)
-  (durable_saves, elapsed) = run_job(330m)
-  expect durable_saves.is_empty() and elapsed < 336m
-}
-
-// These are README.md's figures.
-test "a figure that's too small puts a save off until it lapses, and one too large spares none" {
-  expect run_job(320m).0 == [321]
-  expect run_job(339m).0 == List<Int>()
-  expect run_job(340m) == run_job(none)
-}
-
-// The next run's deadline is 45s in.
-fn stalled(settings: Settings) -> Adviser {
-  var adviser = Adviser.new(settings)
-  run: List<Event> = [:worked(1m), :interrupted(:machine_loss), :recovered(1m)]
-  for _ in 0..5 {
-    for event in run { adviser.report(event) }
-  }
-
-  adviser
-}
-
-test "no figure spares the save at a run's deadline, or puts a local one in its place" {
-  var adviser = stalled(each(usual, Settings { ceiling: 45s, durable_ceiling: 24h, guesses }))
-  adviser.report(:worked(45s))
-  expect adviser.advise() == :save(:durable)
-  adviser.set_work_left(each(4s, 1m))
-  expect adviser.advise() == :save(:durable)
-}
-
-test "a failed durable save before the deadline doesn't let a figure put that save off" {
-  var adviser = stalled(usual)
-  adviser.report(:save_unfinished(:durable, 1s))
-  adviser.report(:worked(45s))
-  adviser.set_work_left(4s)
-  expect adviser.advise() == :save(:local)
-  adviser.report(:saved(:local, 5s))
-  expect adviser.advise() == :save(:durable)
-}
-
-test "a figure spares saves before a run's deadline, and once its try is spent" {
-  var adviser = stalled(usual)
-  adviser.report(:worked(45s - 1us))
-  adviser.set_work_left(4s)
-  expect adviser.advise() == :keep_working
-
-  adviser.report(:save_unfinished(:durable, 1s))
-  adviser.report(:worked(1h))
-  adviser.set_work_left(4s)
-  expect adviser.advise() == :keep_working
-}
-
 test "no figure spares the durable save at the durable ceiling" {
   settings = each(
     Settings { ceiling: 10m, guesses },
@@ -281,16 +212,6 @@ test "at a ceiling, a job whose work fits in the time left is advised as with no
   expect adviser.advise() == advice
 }
 
-test "so is one that's at a run's deadline" {
-  var adviser = stalled(usual)
-  adviser.report(:worked(45s - 1us))
-  adviser.set_work_left(10s)
-  adviser.give_notice(15s, 1s)
-  expect adviser.advise() == :keep_working
-  adviser.report(:worked(1us))
-  expect adviser.advise() == :save(:durable)
-}
-
 const reliable = Settings {
   ceiling: 24h,
   guesses: Estimates { ..guesses, between_crashes: 1_000_000h, between_machine_losses: 1_000_000h },
@@ -319,4 +240,87 @@ test "a snapshot in a recovery keeps the figure, the notice and the recovery so 
   expect ledger.useful() == 20m and ledger.lost == 10m and ledger.elapsed == 33m + 5s
   expect adviser.work_left() == 40m and adviser.time_left() == 86m + 55s
   expect adviser.estimates().local_recovery == 3m
+}
+
+// Whole jobs, with a set amount of work.
+
+// Returns the steps that got a durable save, and the time that a job of 330 steps took.
+fn run_job(work_left: Duration?) -> (List<Int>, Duration) {
+  var adviser =
+    Adviser.new(Settings { ..usual, guesses: Estimates { ..guesses, durable_save: 30m } })
+  if work_left is some(figure) { adviser.set_work_left(figure) }
+
+  var durable_saves = List<Int>()
+  for step in 1..=330 {
+    adviser.report(:worked(1m))
+    :save(level) = adviser.advise() else continue
+    adviser.report(:saved(level, if level == :local { 5s } else { 30m }))
+    if level == :durable { durable_saves.push(step) }
+  }
+
+  (durable_saves, adviser.ledger.elapsed)
+}
+
+test "a job with 20m to go finishes, and isn't sent to a 30m save" {
+  expect run_job(none) == ([310], 364m + 55s)
+  (durable_saves, elapsed) = run_job(330m)
+  expect durable_saves.is_empty() and elapsed < 336m
+}
+
+// These are README.md's figures.
+test "a figure that's too small puts a save off until it lapses, and one too large spares none" {
+  expect run_job(320m).0 == [321]
+  expect run_job(339m).0 == List<Int>()
+  expect run_job(340m) == run_job(none)
+}
+
+test "a job whose work fits in its notice finishes, though a durable save wouldn't fit" {
+  var job = Job {
+    work: 15m,
+    figure: :once(15m),
+    durable_save: 30m,
+    notice: :limit(margin: 1m),
+    adviser: guessing(5s, 30m),
+  }
+
+  expect job.finishes_within(1, limit: 20m)
+  expect job.adviser.ledger.saving == 0s and job.adviser.ledger.elapsed == 15m
+}
+
+test "a last save that fits is still made, though the work would have fitted too" {
+  var job = Job {
+    work: 50m,
+    figure: :once(50m),
+    durable_save: 30m,
+    notice: :limit(margin: 1m),
+    adviser: guessing(5s, 30m),
+  }
+
+  job.work_and_save(end: 1h)
+  expect job.adviser.ledger.saved_durably == 29m and job.adviser.should_stop()
+}
+
+test "with a true figure and notice, work that fits where no durable save does takes just one run" (
+  minutes: Minutes,
+  work_part: Thousandths,
+  steps: Minutes,
+  local_part: Thousandths,
+  excess: Quarters,
+  margin: Quarters,
+) {
+  limit = minutes * 1m
+  step = limit * work_part / 1000 / steps
+  local_save = limit * local_part / 1000
+  durable_save = limit + limit * excess / 4 + 1us
+  var job = Job {
+    work: step * steps,
+    figure: :once(step * steps),
+    step,
+    local_save,
+    durable_save,
+    notice: :limit(margin: step * margin / 4),
+    adviser: guessing(local_save, durable_save),
+  }
+
+  expect job.finishes_within(1, limit)
 }

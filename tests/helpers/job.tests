@@ -4,6 +4,14 @@ import checkpoint { Adviser, Estimates, Event, Interruption, Settings }
 import random
 
 pub const usual_settings = Settings { ceiling: 24h }
+pub const day = 24h
+
+// These are for drawing a job's limit, and its other times as parts of that.
+pub type Minutes = Int where 10 <= it <= 600
+pub type Thousandths = Int where 10 <= it <= 1000
+
+// A time, in quarters of the limit. It may be far too short or far too long.
+pub type Quarters = Int where 0 <= it <= 12
 
 // What a job hears of each run's end: nothing, its limit at the start, or a warning this long
 // before.
