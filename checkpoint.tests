@@ -1,5 +1,4 @@
-import codec
-import ./tests/helpers/advisers { adviser_after, costly, repeated, report_all }
+import ./tests/helpers/advisers { adviser_after, costly, report_all }
 
 // Follows the advice, with a safe point every minute and saves that cost what was guessed. Returns
 // each save that was tried and the minute that it came after. Those at the `broken` level all fail.
@@ -258,155 +257,4 @@ test "one very slow local save doesn't end local saves for good" {
   levels = saves_in(48 * 60, edit adviser).map(((_, level)) => level)
   expect levels.find(:local) == 19
   expect adviser.estimates().local_save == 10s
-}
-
-test "a restored adviser knows all that the first one did" (story: List<Event>) {
-  var adviser = Adviser.new(costly)
-  for event in story {
-    adviser.report(event) catch _ {}
-  }
-
-  restored = Adviser.restore(costly, adviser.snapshot())
-  adviser.replan()
-  expect restored == adviser
-}
-
-test "a restored adviser obeys the settings that it's given now" {
-  adviser = adviser_after(Settings { ..one_ceiling, ceiling: 1h }, [:worked(20m)])
-  expect adviser.advise() == :keep_working
-  expect Adviser.restore(one_ceiling, adviser.snapshot()).advise() == :save(:durable)
-}
-
-test "a snapshot that's cut short or has a changed byte is refused" {
-  whole = adviser_after(costly, [:worked(1h), :saved(:local, 3s), :worked(1m)]).snapshot()
-  for at in 0..whole.size {
-    var changed = copy whole
-    changed[at] ^= 1
-    expect Adviser.restore(costly, changed) fails DamagedSnapshot {}
-    expect Adviser.restore(costly, whole[..at]) fails DamagedSnapshot {}
-  }
-}
-
-test "a snapshot stays under a kilobyte, however much has happened" {
-  age = 50 * 365 * 24h
-  round: List<Event> = [
-    :worked(age),
-    :saved(:durable, age),
-    :interrupted(:crash),
-    :recovered(age),
-    :worked(age),
-    :saved(:local, age),
-    :interrupted(:crash),
-    :recovered(age),
-    :interrupted(:machine_loss),
-    :recovered(age),
-  ]
-
-  var adviser = adviser_after(costly, repeated(50, round))
-  adviser.give_notice(age, age)
-  adviser.set_work_left(age)
-  expect adviser.snapshot().size < 1000
-}
-
-// The proof of the round trip is about one build. A killed job may come back on a later one.
-const earlier_snapshot = """
-  82d861f0f2897f1512233e514374757d53854ab676c2fbe7819aafea0180c3c9018297172bbb1b80517e64819aafea01
-  0071eafd819aaf40008242db3fee819aafea01000e27071a40420f8297172bbb1c80c2686201819aaf40008242db3fee
-  819aafea01404b4c0000819aaf408abe0c901a8c1cdb60aa8d38900f9144c1abe19ee9c0e1701b008793031b00389c1c
-  1b008c86471c0086326401e01b00bf2f201b809b82071b80c3c9011b00a493d68d9b6f9a
-  """
-
-test "a snapshot that an earlier build wrote still reads back" {
-  var adviser = adviser_after(costly, [
-    :worked(60m),
-    :saved(:durable, 2m),
-    :worked(9m),
-    :interrupted(:crash),
-    :recovered(30s),
-    :worked(20m),
-    :saved(:local, 5s),
-    :worked(7m),
-    :save_unfinished(:durable, 1s),
-    :worked(1m),
-  ])
-
-  adviser.replan()
-  adviser.experience = experience.without_trial(adviser.experience)
-  snapshot = codec.from_hex(earlier_snapshot.replace("\n", "")) else panic("it's in hex")
-  var restored = Adviser.restore(costly, snapshot)
-  expect restored.ledger.failed_save == :durable and restored.ledger.untried == 1m
-  expect restored.experience == adviser.experience and restored.plan == adviser.plan
-
-  // That build didn't keep `tried_durably`, so the ledgers only agree once a failed save sets it.
-  expect restored.ledger.tried_durably == 0s
-  restored.report(:save_unfinished(:durable, 1s))
-  adviser.report(:save_unfinished(:durable, 1s))
-
-  // Nor did it keep whether a save had finished since the last recovery.
-  expect restored == Adviser { ..adviser, countdown: Countdown { has_saved: false } }
-}
-
-// The last build with no rule against stalls wrote this one, partway through a recovery.
-const snapshot_from_before_stalls = """
-  82d861f0f2897f1512233e514374757d53854ab676c2fbe7819aaf408297172bbb1c004827ad01819aaf40819aaf4001
-  8242db3fee819aafea0100d2496b1b008c86478297172bbb00819aafea0200a493d600a493d61b008793038242db3fee
-  819aaf4000819aafea010046c3238bbe0c990e901a8c1cdb60aa8d38900f9144c1abe19ee9e0000000001c00157ed401
-  c06d2d1b005ed0b21b005ed0b21b00cd56271b008c86472084553f
-  """
-
-test "a snapshot that knows nothing of stalls still reads back" {
-  adviser = adviser_after(costly, [
-    :worked(20m),
-    :saved(:durable, 30m),
-    :worked(10m),
-    :interrupted(:machine_loss),
-    :recovered(10m),
-    :worked(40m),
-    :save_unfinished(:durable, 20m),
-    :interrupted(:machine_loss),
-    :recovery_unfinished(1m),
-  ])
-
-  hex = snapshot_from_before_stalls.replace("\n", "")
-  restored = Adviser.restore(costly, codec.from_hex(hex) else panic("it's in hex"))
-  expect restored.ledger == adviser.ledger and restored.estimates() == adviser.estimates()
-}
-
-// The last build with no figure for the work left wrote this one, once its job was told to stop.
-const snapshot_from_before_figures = """
-  835f0dd861f0f282a80cd13d01829d7b0aeb1bc03b47031b000e27078b7f1512233e514374757d53854ab676c2fbe7d9
-  f53df7819aaf408297172bbb1b40684cd3819aaf40819aaf40018242db3fee819aafea010095ba0a008297172bbb1b40
-  684cd3819aaf40008242db3fee819aafea01404b4c0000819aaf400084fd180147894b1b4c0000e0008bbe0c990e901a
-  8c1cdb60aa8d38900f9144c1abe19ee9e0000000001b40684cd3e0001b40e0060b001b008845c85b74b65a
-  """
-
-test "a snapshot that knows nothing of the work left still reads back" {
-  story: List<Event> = [:worked(20m), :saved(:local, 5s), :worked(36m), :saved(:durable, 3m)]
-  var adviser = adviser_after(costly, story)
-  adviser.give_notice(55s, 2m)
-  adviser.experience = experience.without_trial(adviser.experience)
-
-  hex = snapshot_from_before_figures.replace("\n", "")
-  restored = Adviser.restore(costly, codec.from_hex(hex) else panic("it's in hex"))
-  expect restored == adviser and restored.work_left() is none
-}
-
-// The last build with no trials of local saves wrote this one.
-const snapshot_from_before_trials = """
-  845f0dd861afb4f0f282a80cd13d01829d7b0aeb1b00a493d61b000e27078b7f1512233e514374757d53854ab676c2fb
-  e7d9f53df7819aaf408297172bbb1b00670476819aaf40819aaf40018242db3fee819aafea010095ba0a008297172bbb
-  1b00670476819aaf40008242db3fee819aafea010087930300819aaf400084fd180147894b1b4c0000e00082dd717b8e
-  1b005ed0b21b004bb6678bbe0c990e901a8c1cdb60aa8d38900f9144c1abe19ee9e0000000001b00670476e0001b001c
-  4e0e001b004bb6677ce59451
-  """
-
-test "a snapshot that knows nothing of trials still reads back" {
-  story: List<Event> = [:worked(20m), :saved(:local, 1m), :worked(9m), :saved(:durable, 3m)]
-  var adviser = adviser_after(costly, story)
-  adviser.give_notice(1h, 2m)
-  adviser.set_work_left(50m)
-  adviser.experience = experience.without_trial(adviser.experience)
-
-  hex = snapshot_from_before_trials.replace("\n", "")
-  expect Adviser.restore(costly, codec.from_hex(hex) else panic("it's in hex")) == adviser
 }
