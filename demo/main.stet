@@ -6,7 +6,8 @@ import checkpoint { Advice, Adviser, Estimates, Interruption, Ledger, Level, Set
 import crc
 import io
 
-const limit = 20_000_000
+// The job counts the primes below this.
+const upper_bound = 20_000_000
 const numbers_per_step = 100_000
 
 // A real job's ceiling would be minutes or hours.
@@ -21,13 +22,15 @@ const margin = 250ms
 data Count is Bytes { next: Int = 2, primes: Int = 0 }
 
 fn Count.step(edit self) {
-  end = min(@next + numbers_per_step, limit)
+  end = min(@next + numbers_per_step, upper_bound)
   for number in @next..end {
     if is_prime(number) { @primes += 1 }
   }
 
   @next = end
 }
+
+fn Count.is_done(self) -> Bool { @next >= upper_bound }
 
 fn is_prime(number: Int) -> Bool {
   for divisor in 2..=number.isqrt() {
@@ -90,20 +93,18 @@ fn write_journal(folders: Folders, adviser: Adviser) {
   io.save(folders.journal(), bytes.encode(journal))
 }
 
-// What matters is whether the local save survived. A power cut can leave it there but unreadable.
-fn what_happened(folders: Folders, ledger: Ledger) -> Interruption {
-  if not io.exists(folders.local) { return :machine_loss }
-  if ledger.restart_point() != :local_save { return :crash }
+// Returns what ended the last run, and the local save if that's the one to resume from. What
+// matters is whether that save survived, since a power cut can leave it there but damaged.
+fn what_happened(folders: Folders, ledger: Ledger) -> (Interruption, Count?) {
+  if not io.exists(folders.local) { return (:machine_loss, none) }
+  if ledger.restart_point() != :local_save { return (:crash, none) }
   saved = read_save(folders.save_file(:local, ledger.useful() - ledger.unsaved))
-  if saved is none { :machine_loss } else { :crash }
+  (if saved is none { :machine_loss } else { :crash }, saved)
 }
 
-fn load_local_save(folders: Folders, ledger: Ledger) -> Count {
-  file = folders.save_file(:local, ledger.useful())
-  read_save(file) else fail Unreadable { file: "{file}" }
-}
-
+// With no durable save to load, the job starts from the beginning.
 fn load_durable_save(folders: Folders, edit adviser: Adviser) -> Count {
+  if adviser.ledger.restart_point() == :beginning { return Count {} }
   if read_save(folders.save_file(:durable, adviser.ledger.useful())) is some(count) { return count }
 
   adviser.report(:interrupted(:total_loss))
@@ -114,17 +115,13 @@ fn load_durable_save(folders: Folders, edit adviser: Adviser) -> Count {
 fn resume(folders: Folders) -> (Adviser, Count) {
   journal = read_journal(folders)
   var adviser = Adviser.restore(settings, journal.snapshot)
-  interruption = what_happened(folders, adviser.ledger)
+  (interruption, local_save) = what_happened(folders, adviser.ledger)
   adviser.report(:interrupted(interruption))
 
   // The last run's notice would outlive a crash. It had to stay until now, to show a planned stop.
   adviser.withdraw_notice()
 
-  count = match adviser.ledger.restart_point() {
-    :local_save => load_local_save(folders, adviser.ledger)
-    :durable_save => load_durable_save(folders, edit adviser)
-    :beginning => Count {}
-  }
+  count = local_save else load_durable_save(folders, edit adviser)
 
   // Only the wall clock can time this, and it may have been set back.
   adviser.report(:recovered(max(Clock.now() - journal.written, 0s)))
@@ -167,7 +164,8 @@ fn remove_other_saves(folders: Folders, level: Level, work: Duration) {
   }
 }
 
-// Does all that has to be done at a safe point.
+// Makes the save that's advised, if any, and reports whether it finished. The journal is written
+// either way, so that it knows of the latest work.
 fn follow(
   advice: Advice,
   folders: Folders,
@@ -200,7 +198,7 @@ fn renew_notice(end: MonotonicTime?, edit adviser: Adviser) {
 // Counts until the job is done or is told to stop.
 fn run_until(end: MonotonicTime?, folders: Folders, edit adviser: Adviser, edit count: Count) {
   var stopwatch = Stopwatch { last: Clock.monotonic() }
-  while count.next < limit {
+  while not count.is_done() {
     renew_notice(end, edit adviser)
 
     // With this notice in the journal, the next run knows that the stop was planned.
@@ -216,7 +214,7 @@ fn run_until(end: MonotonicTime?, folders: Folders, edit adviser: Adviser, edit 
 // This fails if the result can't be written. A print that's lost would only show at the exit.
 fn write_result(count: Count, ledger: Ledger) {
   io.write_stdout("""
-    {count.primes} primes below {limit}
+    {count.primes} primes below {upper_bound}
     useful    {ledger.useful()}
     lost      {ledger.lost}
     saving    {ledger.saving}
@@ -241,7 +239,7 @@ fn main() -> u8 {
 
   var (adviser, count) = start(folders)
   run_until(end, folders, edit adviser, edit count)
-  if count.next < limit {
+  if not count.is_done() {
     return io.report(3, "stopping at {count.next} for the time limit, so run it again to carry on")
   }
 

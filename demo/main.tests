@@ -274,9 +274,9 @@ test "a finished job is forgotten just when all of its result has been written" 
   room: u8,
   is_disk_full: Bool,
 ) with Env = FakeEnv { arguments: ["local", "durable"], trusts_arguments: true } {
-  finished = Count { next: limit, primes: 7 }
+  finished = Count { next: upper_bound, primes: 7 }
   var (adviser, count) = start(here)
-  count = Count { ..finished, next: limit - 1 }
+  count = Count { ..finished, next: upper_bound - 1 }
   work_and_follow(:save(each(Level.all)), edit adviser, edit count)
 
   reason: FsError = if is_disk_full { :full } else { :closed }
