@@ -1,10 +1,6 @@
 #!/bin/sh
 # Kills the demo several times, damaging or removing its saves, and checks that it still finishes.
-set -e
-work=$(mktemp -d)
-trap 'rm -rf "$work"' EXIT
-stet build demo/main.stet -o "$work/demo"
-cd "$work"
+. test/demo_helpers.sh
 
 # Runs the demo until the adviser has been told of a save of this kind.
 kill_after_save() {
@@ -29,16 +25,16 @@ kill_after_save local
 grep -Eq "after a (machine_loss|crash), resuming from the durable_save" log
 
 rm -r local
-./demo local durable > out 2> log
+run local durable
 grep -q "after a machine_loss, resuming from the durable_save" log
-grep -qx "1270607 primes below 20000000" out
+expect_right_count
 
 # That run finished, so this one starts afresh. Its durable save is then lost too.
 rm -r local durable
 kill_after_save durable
 rm -r local
 for save in durable/durable-count-*; do : > "$save"; done
-./demo local durable > out 2> log
+run local durable
 grep -q "starting from the beginning" log
-grep -qx "1270607 primes below 20000000" out
+expect_right_count
 grep -q "^lost .*[1-9]" out
